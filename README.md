@@ -1,0 +1,3 @@
+# Chase the Missing Angle
+
+A command that makes angle-chasing puzzles from the facts that a class has covered.
