@@ -1,6 +1,9 @@
 // Figures that are drawn by hand, for the tests of several modules.
+import random
 import vectors { vec2 }
+import ./facts { Syllabus }
 import ./figures { Figure }
+import ./growth
 import ./plane
 
 // The square ABCD, with the equilateral triangle DCE on top of it.
@@ -36,5 +39,16 @@ pub fn marked_flag() -> Figure {
   var figure = flag()
   figure.mark_equal((0, 2), (1, 2))
   figure.mark_parallel((0, 1), (2, 4))
+  figure
+}
+
+// A figure that has had twenty tries at growing.
+pub fn overgrown(seed: Int, syllabus: Syllabus) -> Figure {
+  var rng = random.new(seed)
+  var figure = growth.start(syllabus, edit rng)
+  for _ in 0..20 {
+    if growth.grown(figure, syllabus, edit rng) is some(larger) { figure = larger }
+  }
+
   figure
 }
