@@ -16,6 +16,11 @@ pub fn Edge.reversed(self) -> Edge {
   Edge { ..self, from: @to, to: @from, direction: turn(@direction, 180) }
 }
 
+fn Edge.joins(self, side: Side) -> Bool { side == (@from, @to) or side == (@to, @from) }
+
+// The two ends of an edge or a line.
+pub type Side = (Point, Point)
+
 pub type ShapeKind = square | equilateral | isosceles | scalene | trapezoid
 
 // The corners go counterclockwise.
@@ -67,7 +72,7 @@ pub fn Figure.add_shape(edit self, kind: ShapeKind, corners: [Point]) {
 // Puts a new point on an edge. A ticked edge stays whole, since a pupil couldn't tell whether the
 // ticks meant all of it or just one part.
 pub fn Figure.split(edit self, edge: Edge, position: Position) -> Point {
-  at = @index_of(edge.from, edge.to)
+  at = @index_of((edge.from, edge.to))
   if @edges[at].ticks > 0 { fail Misfit {} }
 
   point = @add_point(position)
@@ -77,9 +82,9 @@ pub fn Figure.split(edit self, edge: Edge, position: Position) -> Point {
 }
 
 // Gives the second side the first one's ticks, which are new if it has none.
-pub fn Figure.mark_equal(edit self, side: (Point, Point), other: (Point, Point)) {
-  first = @index_of(side.0, side.1)
-  second = @index_of(other.0, other.1)
+pub fn Figure.mark_equal(edit self, side: Side, other: Side) {
+  first = @index_of(side)
+  second = @index_of(other)
   if (@segment(@edges[first]).length() - @segment(@edges[second]).length()).abs() > rounding {
     panic("only equal sides are marked equal")
   }
@@ -93,9 +98,9 @@ pub fn Figure.mark_equal(edit self, side: (Point, Point), other: (Point, Point))
   @edges[second].ticks = @edges[first].ticks
 }
 
-pub fn Figure.mark_parallel(edit self, side: (Point, Point), other: (Point, Point)) {
-  first = @index_of(side.0, side.1)
-  second = @index_of(other.0, other.1)
+pub fn Figure.mark_parallel(edit self, side: Side, other: Side) {
+  first = @index_of(side)
+  second = @index_of(other)
   if @edges[first].direction % 180 != @edges[second].direction % 180 {
     panic("only parallel lines are marked parallel")
   }
@@ -113,9 +118,14 @@ pub fn Figure.rotate(edit self, degrees: Int) {
   for edit edge in @edges { edge.direction = turn(edge.direction, degrees) }
 }
 
-fn Figure.index_of(self, a: Point, b: Point) -> Size {
-  @edges.find_where(edge => (edge.from, edge.to) == (a, b) or (edge.from, edge.to) == (b, a))
-    else panic("an edge joins the points")
+fn Figure.index_of(self, side: Side) -> Size {
+  @edges.find_where(edge => edge.joins(side)) else panic("an edge joins the points")
+}
+
+// Whether each side is a single edge, and the two are ticked alike.
+pub fn Figure.has_same_ticks(self, side: Side, other: Side) -> Bool {
+  ticks = @edges.first_where(edge => edge.joins(side))?.ticks else return false
+  ticks > 0 and @edges.any(edge => edge.joins(other) and edge.ticks == ticks)
 }
 
 pub fn Figure.segment(self, edge: Edge) -> Segment {
@@ -161,6 +171,13 @@ pub fn Figure.gaps(self, vertex: Point) -> List<Angle> {
   })
 }
 
+// Returns the points that name an angle: its vertex, between the nearest point on each arm.
+pub fn Figure.points_of(self, angle: Angle) -> [Point; 3] {
+  one = @ray(angle.vertex, angle.from) else panic("an angle's arms are drawn")
+  other = @ray(angle.vertex, angle.to) else panic("an angle's arms are drawn")
+  [min(one.to, other.to), angle.vertex, max(one.to, other.to)]
+}
+
 // Returns the edges that lead straight on from a point, in order.
 pub fn Figure.walk(self, start: Point, direction: Direction) -> List<Edge> {
   var edges = List<Edge>(), at = start
@@ -179,6 +196,8 @@ pub fn Figure.direction(self, from: Point, to: Point) -> Direction? {
 
 // A straight line from end to end. Its direction is below 180.
 pub data Line { points: List<Point>, direction: Direction, arrows: Int }
+
+pub fn Line.ends(self) -> Side { (@points[0], @points[@points.size - 1]) }
 
 pub fn Figure.lines(self) -> List<Line> {
   arrowed = @arrowed_directions()
