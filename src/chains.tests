@@ -1,0 +1,31 @@
+const acute = Angle { vertex: 1, from: 0, to: 50 }
+const obtuse = Angle { vertex: 1, from: 50, to: 180 }
+
+fn on_line(total: Int) -> Step {
+  relation = Relation {
+    reason: :on_line([0, 1, 2]),
+    parts: [acute, obtuse],
+    total: :degrees(total),
+  }
+
+  Step { relation, angle: obtuse }
+}
+
+test "a step needs its fact, its other angles and the right sum" {
+  var chain = Chain(Syllabus { facts: [:line] }, [acute])
+  expect not chain.add(on_line(170))
+  expect chain.add(on_line(180))
+  expect chain.steps == [on_line(180)]
+
+  var untaught = Chain(Syllabus { facts: [:triangle] }, [acute])
+  expect not untaught.add(on_line(180))
+
+  var ungiven = Chain(Syllabus.everything(), [])
+  expect not ungiven.add(on_line(180))
+}
+
+test "an angle can't be found from itself" {
+  var chain = Chain(Syllabus.everything(), [])
+  relation = Relation { reason: :vertical, parts: [acute], total: :angle(acute) }
+  expect not chain.add(Step { relation, angle: acute })
+}
