@@ -68,6 +68,10 @@ pub fn Chain.add(edit self, step: Step) -> Bool {
   is_settled
 }
 
+pub fn Chain.target(self) -> Angle {
+  @steps.last()?.angle else panic("a finished chain has steps")
+}
+
 fn Chain.knows(self, angle: Angle) -> Bool {
   claim result == is_known(angle, @givens, @steps)
 

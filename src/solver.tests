@@ -1,0 +1,75 @@
+import random
+import ./samples
+import ./survey
+
+// In the flag, these are ∠ACB and ∠BCE.
+const apex = Angle { vertex: 2, from: 250, to: 290 }
+const beside_apex = Angle { vertex: 2, from: 290, to: 0 }
+
+fn flag_solver(syllabus: Syllabus) -> Solver {
+  Solver(survey.relations_in(samples.marked_flag()), syllabus)
+}
+
+test "the flag's apex leads to the angle beside it in two steps" {
+  solver = flag_solver(Syllabus.everything())
+  chains = solver.chains([apex], 2).filter(chain => chain.target() == beside_apex)
+  expect chains.size == 1
+  expect chains[0].steps.map(step => step.relation.reason.facts())
+    == [[:isosceles, :triangle], [:alternate]]
+  expect not solver.has_shortcut(chains[0])
+}
+
+test "without alternate angles it goes the long way around" {
+  solver = flag_solver(Syllabus { facts: [:line, :triangle, :isosceles, :cointerior] })
+  chains = solver.chains([apex], 3).filter(chain => chain.target() == beside_apex)
+  expect chains.size == 1
+  expect not solver.has_shortcut(chains[0])
+  expect flag_solver(Syllabus.everything()).has_shortcut(chains[0])
+}
+
+test "an apex gives no base angle without the triangle's sum" {
+  solver = flag_solver(Syllabus { facts: [:adjacent, :isosceles, :alternate] })
+  expect not solver.can_find(beside_apex, [apex])
+}
+
+// A slow model, which tries every order of steps. It returns each angle that takes `limit` or
+// fewer.
+fn angles_within(limit: Int, solver: Solver, givens: [Angle]) -> Set<Angle> {
+  groups = solver.relations.map(
+    relation => Set.of(relation.angles().map(angle => solver.id(angle))).keys()
+  )
+  var found = Set<Angle>(), states = Set<List<AngleId>>()
+  states.add(givens.map(given => solver.id(given)))
+  for _ in 0..limit {
+    var next = Set<List<AngleId>>()
+    for known in states {
+      for group in groups {
+        if group.count(id => not known.has(id)) != 1 { continue }
+        unknown = group.filter(id => not known.has(id))
+        found.add(solver.angles[unknown[0]])
+        next.add((known + unknown).sorted())
+      }
+    }
+
+    states = next
+  }
+
+  found
+}
+
+test "the search for shortcuts agrees with a slow model" {
+  var verdicts = Set<Bool>()
+  for seed in 0..60 {
+    var rng = random.new(seed)
+    figure = samples.overgrown(seed, Syllabus.everything())
+    solver = Solver(survey.relations_in(figure), Syllabus.everything())
+    step_count = 3 + seed % 3
+    for chain in solver.chains(rng.sample(solver.angles, 3), step_count) {
+      is_nearer = angles_within(step_count - 1, solver, chain.givens).has(chain.target())
+      expect solver.has_shortcut(chain) == is_nearer
+      verdicts.add(is_nearer)
+    }
+  }
+
+  expect verdicts.size == 2
+}
