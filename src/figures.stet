@@ -118,6 +118,10 @@ pub fn Figure.rotate(edit self, degrees: Int) {
   for edit edge in @edges { edge.direction = turn(edge.direction, degrees) }
 }
 
+pub fn Figure.scale_and_move(edit self, scale: F64, offset: Position) {
+  for edit position in @positions { position = position * scale + offset }
+}
+
 fn Figure.index_of(self, side: Side) -> Size {
   @edges.find_where(edge => edge.joins(side)) else panic("an edge joins the points")
 }
