@@ -1,0 +1,178 @@
+// Finds a clear spot for each letter, given, x and step number, or says that the figure is too
+// crowded.
+import vectors { vec2 }
+import ./angles { Angle, Point }
+import ./boards { Board, Coordinate, Pixel, Rect, Stroke }
+import ./chains { Chain }
+import ./drawings { Drawing }
+import ./figures { Figure }
+import ./plane { Position, Segment }
+
+// I and O look like digits, and X looks like the missing angle.
+const letters = "ABCDEFGHJKLMNPQRSTUVWYZ"
+
+pub fn letter(point: Point) -> Str { letters[point..point + 1] }
+
+// Step numbers are only shown in the key.
+pub type Role = letter | given | target | step
+
+pub data Arc { center: Position, radius: F64, angle: Angle }
+pub data Label { role: Role, text: Text, center: Position, arc: Arc? = none }
+pub data Crowded {}
+
+pub fn Arc.at(self, fraction: F64) -> Position { @center + ray_in(@angle, fraction) * @radius }
+
+fn ray_in(angle: Angle, fraction: F64) -> Position {
+  plane.unit(F64(angle.from) + F64(angle.degrees()) * fraction)
+}
+
+// The labels with the least freedom choose first.
+pub fn arrange(drawing: Drawing, chain: Chain) -> List<Label> {
+  figure = drawing.figure
+  if figure.positions.size > letters.size { fail Crowded {} }
+  var layout = Layout { figure, board: Board() }
+  ink = figure.edges.map(edge => figure.segment(edge)) + drawing.marks
+  if not layout.board.draw(ink.map(stroke_of)) { panic("there are no labels yet") }
+
+  for given in chain.givens { layout.label_angle(given, :given, "{given.degrees()}°") }
+  layout.label_angle(chain.target(), :target, "x")
+  for point in 0..figure.positions.size { layout.label_point(point, chain) }
+  for at, step in chain.steps[..chain.steps.size - 1] { layout.number_step(step.angle, at + 1) }
+
+  layout.labels
+}
+
+type Layout { figure: read Figure, board: Board, labels: List<Label> = [] }
+
+// Puts the label just outside its arc. In a narrow angle, both move outward until there's room.
+fn Layout.label_angle(edit self, angle: Angle, role: Role, text: Str) {
+  vertex = @figure.positions[angle.vertex]
+  max_radius = min(@room_for_arc(angle, 0.4), 46.0)
+  for distance in 28..90 by 2 {
+    center = vertex + ray_in(angle, 0.5) * F64(distance)
+    bare = Label { role, text, center }
+    clearance = ((center - vertex).abs() - bare.half_size()).max(vec2(0.0, 0.0)).length()
+    radius = min(clearance - 1.0, max_radius)
+    if radius < 17.0 or clearance > radius + 22.0 or not @is_in_sight(center, vertex) { continue }
+    if @add(Label { ..bare, arc: Arc { center: vertex, radius, angle } }) { return }
+  }
+
+  fail Crowded {}
+}
+
+fn Layout.label_point(edit self, point: Point, chain: Chain) {
+  position = @figure.positions[point]
+  for outward in @ways_out(point, chain) {
+    for distance in 13..32 by 2 {
+      center = position + outward * F64(distance)
+      rivals = @figure.positions.count(other => (other - center).length() < F64(distance + 12))
+      if rivals > 1 or not @is_in_sight(center, position) { break }
+      if @add(Label { role: :letter, text: letter(point), center }) { return }
+    }
+  }
+
+  fail Crowded {}
+}
+
+// Returns the directions in which a point's letter may go, with the open and wide ones first. It
+// stays out of an angle that has a label of its own.
+fn Layout.ways_out(self, point: Point, chain: Chain) -> List<Position> {
+  if @figure.rays(point) is [only] { return [plane.unit(F64(only.direction + 180))] }
+  position = @figure.positions[point]
+  @figure.gaps(point)
+    .filter(gap => gap != chain.target() and not chain.givens.has(gap))
+    .sorted_by(gap => (@figure.is_covered(position + ray_in(gap, 0.5)), -gap.degrees()))
+    .map(gap => ray_in(gap, 0.5))
+}
+
+// The number sits on its arc, because the angle may have other lines and arcs inside it.
+fn Layout.number_step(edit self, angle: Angle, number: Int) {
+  center = @figure.positions[angle.vertex]
+  neighbors = @labels.filter_map(label => label.arc).filter(arc => arc.angle.vertex == angle.vertex)
+  max_radius = @room_for_arc(angle, 0.75)
+  for pixels in 24..100 by 3 {
+    radius = F64(pixels)
+    if radius > max_radius { break }
+
+    // Enough of the arc has to show on each side of the number, and it mustn't run on into another.
+    is_stubby = radius * F64(angle.degrees()).to_radians() < 32.0
+    if is_stubby or neighbors.any(other => (other.radius - radius).abs() < 6.0) { continue }
+    arc = Arc { center, radius, angle }
+    for fraction in [0.5, 0.35, 0.65, 0.2, 0.8] {
+      if @add(Label { role: :step, text: "{number}", center: arc.at(fraction), arc }) { return }
+    }
+  }
+
+  fail Crowded {}
+}
+
+// Returns the largest radius that stays within this share of each arm, and crosses no other edge.
+fn Layout.room_for_arc(self, angle: Angle, share: F64) -> F64 {
+  vertex = @figure.positions[angle.vertex]
+  [one, _, other] = @figure.points_of(angle)
+  var room = share
+    * min((@figure.positions[one] - vertex).length(), (@figure.positions[other] - vertex).length())
+  for tenth in 1..10 {
+    spoke = Segment { start: vertex, end: vertex + ray_in(angle, F64(tenth) / 10.0) * (room + 5.0) }
+    for edge in @figure.edges {
+      if spoke.crossing(@figure.segment(edge)) is some(hit) {
+        room = min(room, (hit - vertex).length() - 5.0)
+      }
+    }
+  }
+
+  room
+}
+
+fn Layout.is_in_sight(self, start: Position, end: Position) -> Bool {
+  sightline = Segment { start, end }
+  @figure.edges.all(edge => sightline.crossing(@figure.segment(edge)) is none)
+}
+
+// Adds the label and its arc, if there's room for both.
+fn Layout.add(edit self, take label: Label) -> Bool {
+  rect = label.rect()
+  if not @board.has_room(rect) { return false }
+  if label.arc is some(arc) {
+    // A step's number is on a disc that hides that part of its arc.
+    strokes = arc.strokes().filter(stroke => label.role is not :step or stroke.misses(rect))
+    if not strokes.all(stroke => stroke.misses(rect)) or not @board.draw(strokes) { return false }
+  }
+
+  if not @board.place(rect) { panic("the label had room, and its arc misses it") }
+  @labels.push(label)
+  true
+}
+
+// This allows for a wide sans-serif font at 15 pixels, and for a little space around the text.
+fn Label.half_size(self) -> Position {
+  match @role {
+    :letter => vec2(8.5, 8.0)
+    :given => vec2(4.8 * F64(@text.char_count()) + 1.0, 8.0)
+    :target => vec2(8.0, 8.0)
+    :step => vec2(9.0, 9.0)
+  }
+}
+
+pub fn Label.rect(self) -> Rect {
+  Rect { low: pixel_at(@center - @half_size()), high: pixel_at(@center + @half_size()) }
+}
+
+fn Arc.strokes(self) -> List<Stroke> {
+  count = @angle.degrees().ceil_div(10)
+  List.filled_by(count, i => {
+    stroke_of(Segment { start: @at(F64(i) / F64(count)), end: @at(F64(i + 1) / F64(count)) })
+  })
+}
+
+fn stroke_of(segment: Segment) -> Stroke {
+  Stroke { start: pixel_at(segment.start), end: pixel_at(segment.end) }
+}
+
+fn pixel_at(position: Position) -> Pixel {
+  Pixel { x: coordinate(position.x), y: coordinate(position.y) }
+}
+
+fn coordinate(pixels: F64) -> Coordinate {
+  pixels.round().to_int(-10_000, 10_000) else panic("everything is on or near the picture")
+}
