@@ -27,7 +27,8 @@ pub fn draw(take figure: Figure) -> Drawing? {
 pub fn leveled(figure: Figure) -> Figure {
   best = figure.lines()
       .max_by(line => {
-        fitting_scale(turned(figure, -line.direction)) * if line.arrows > 0 { 1.15 } else { 1.0 }
+        fitting_scale(turned(copy figure, -line.direction))
+          * if line.arrows > 0 { 1.15 } else { 1.0 }
       })?.direction
     else panic("a figure has lines")
   turned(figure, -best)

@@ -67,7 +67,7 @@ pub fn start(syllabus: Syllabus, edit rng: Rng) -> Figure {
 // Returns the figure with one more piece, or none if the piece that was tried didn't fit.
 pub fn grown(figure: Figure, syllabus: Syllabus, edit rng: Rng) -> Figure? {
   piece = choose(Piece.all, syllabus, edit rng)
-  attached(figure, piece, edit rng)
+  attached(copy figure, piece, edit rng)
 }
 
 fn attached(take figure: Figure, piece: Piece, edit rng: Rng) -> Figure? {

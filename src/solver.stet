@@ -12,7 +12,7 @@ type AngleId = Size
 data Way { relation: Size, finds: AngleId, needs: List<AngleId> }
 
 pub type Solver {
-  syllabus: Syllabus,
+  pub readonly syllabus: Syllabus,
   relations: List<Relation>,
   pub readonly angles: List<Angle>,
   ways: List<Way>,
@@ -75,6 +75,8 @@ pub fn Solver.can_find(self, angle: Angle, givens: [Angle]) -> Bool {
 // Returns a chain to each angle that seems to take this many steps. Each has only the givens that
 // it uses. A few may have a shortcut, which is slower to look for.
 pub fn Solver.chains(self, givens: [Angle], step_count: Int) -> List<Chain> {
+  claim every chain in result { chain.syllabus == @syllabus }
+
   routes = @routes(givens)
   var chains = List<Chain>()
   for route in routes {

@@ -1,0 +1,116 @@
+// Makes a puzzle: grows figures, tries givens and targets on each, and keeps the best that's
+// readable.
+import random { Rng }
+import ./angles { Angle }
+import ./chains { Chain }
+import ./drawings { Drawing }
+import ./facts { Syllabus }
+import ./figures { Edge, Figure }
+import ./growth
+import ./labels { Label }
+import ./solver { Solver }
+import ./survey
+
+pub type StepCount = Int where it >= 2
+
+pub data Puzzle { drawing: Drawing, chain: Chain, labels: List<Label> }
+
+// Comparing more figures than this makes the puzzles more alike.
+const figures_to_compare = 12
+const figures_before_giving_up = 3000
+const max_pieces = 8
+const draws_of_givens = 6
+
+// Returns none if no figure had such a puzzle, as when there are too few facts for so many steps.
+pub fn make(syllabus: Syllabus, step_count: StepCount, edit rng: Rng) -> Puzzle? {
+  claim if result is some(puzzle) {
+    every step in puzzle.chain.steps {
+      every fact in step.relation.reason.facts() { syllabus.facts.has(fact) }
+    }
+  }
+
+  var search = Search { syllabus, step_count }
+  for tried in 0..figures_before_giving_up {
+    if tried >= figures_to_compare and search.best is not none { break }
+    search.try_new_figure(edit rng)
+  }
+
+  search.best
+}
+
+type Search { syllabus: Syllabus, step_count: StepCount, best: Puzzle? = none }
+  claim if @best is some(puzzle) { puzzle.chain.syllabus == @syllabus }
+
+// Looks for a puzzle after each piece that's added.
+fn Search.try_new_figure(edit self, edit rng: Rng) {
+  var figure = growth.start(@syllabus, edit rng), pieces = 1
+  for _ in 0..5 * max_pieces {
+    figure = growth.grown(figure, @syllabus, edit rng) else continue
+    @try_givens(drawings.draw(drawings.leveled(figure)) else return, edit rng)
+    pieces += 1
+    if pieces == max_pieces or pieces - 1 > @step_count { return }
+  }
+}
+
+fn Search.try_givens(edit self, drawing: Drawing, edit rng: Rng) {
+  figure = drawing.figure
+  solver = Solver(survey.relations_in(figure), @syllabus)
+  markable = solver.angles.filter(angle => can_be_marked(angle, figure))
+  for _ in 0..draws_of_givens {
+    givens = choose_givens(solver, markable, rng.between(1, min(@step_count, 4) + 1), edit rng)
+    for chain in solver.chains(givens, @step_count) {
+      if chain.givens.is_empty() or not markable.has(chain.target()) { continue }
+      if @best is some(best) and merit(chain, figure) <= merit(best.chain, best.drawing.figure) {
+        continue
+      }
+
+      placed = labels.arrange(drawing, chain) catch labels.Crowded {} { continue }
+      if not solver.has_shortcut(chain) { @best = Puzzle { drawing, chain, labels: placed } }
+    }
+  }
+}
+
+// A label would be unclear in an angle that has a line through it, and a right angle can be
+// guessed.
+fn can_be_marked(angle: Angle, figure: Figure) -> Bool {
+  angle.degrees() != 90 and figure.gaps(angle.vertex).has(angle)
+}
+
+// Chooses up to `count` angles, none of which can be found from the others.
+fn choose_givens(solver: Solver, candidates: [Angle], count: Size, edit rng: Rng) -> List<Angle> {
+  drawn = rng.sample(candidates, count)
+  var givens = drawn
+  for angle in drawn {
+    others = givens.filter(given => given != angle)
+    if solver.can_find(angle, others) { givens = others }
+  }
+
+  givens
+}
+
+// A good puzzle uses many facts and all of its figure, has few givens, and has an answer that can't
+// be copied from one of them.
+fn merit(chain: Chain, figure: Figure) -> Int {
+  facts = Set.of(chain.steps.map(step => step.relation.reason.facts()[0])).size
+  idle_edges = figure.edges.count(edge => not is_used(edge, chain, figure))
+  is_copied = chain.givens.any(given => given.degrees() == chain.target().degrees())
+  3 * facts - 3 * idle_edges - max(chain.givens.size, 2) - if is_copied { 6 } else { 0 }
+}
+
+fn is_used(edge: Edge, chain: Chain, figure: Figure) -> Bool {
+  for step in chain.steps {
+    is_in_shape = match step.relation.reason {
+      :square(corners) => corners.has(edge.from) and corners.has(edge.to) and edge.ticks > 0
+      :equilateral(corners) => corners.has(edge.from) and corners.has(edge.to)
+      else => false
+    }
+
+    if is_in_shape { return true }
+    for angle in step.relation.angles() {
+      arms = figure.walk(angle.vertex, angle.from) + figure.walk(angle.vertex, angle.to)
+      if arms.has(edge) or arms.has(edge.reversed()) { return true }
+    }
+  }
+
+  false
+}

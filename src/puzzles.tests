@@ -1,0 +1,22 @@
+type FewSteps = Int where 2 <= it <= 6
+
+test "a puzzle has a few givens, none of them spare, and no shortcut" (
+  seed: Int,
+  step_count: FewSteps,
+) {
+  var rng = random.new(seed)
+  puzzle = make(Syllabus.everything(), step_count, edit rng) else panic("every seed has a puzzle")
+  solver = Solver(survey.relations_in(puzzle.drawing.figure), Syllabus.everything())
+  givens = puzzle.chain.givens
+  expect 1 <= givens.size <= 5
+  expect puzzle.chain.steps.size == step_count and not solver.has_shortcut(puzzle.chain)
+  for given in givens {
+    expect puzzle.chain.steps.any(step => step.relation.angles().has(given))
+    expect not solver.can_find(given, givens.filter(other => other != given))
+  }
+}
+
+test "facts that lead nowhere make no puzzle" {
+  var rng = random.new(1)
+  expect make(Syllabus { facts: [:square] }, 2, edit rng) is none
+}
