@@ -1,0 +1,134 @@
+// Sets out a batch of puzzles as a worksheet, an illustrated key and a plain key.
+import markup
+import unicode/wrapping
+import ./boards
+import ./pictures { ink }
+import ./puzzles { Puzzle }
+import ./wording
+
+// `recipe` is the command that makes the same batch again.
+pub data Batch { puzzles: List<Puzzle>, recipe: Text }
+
+const title = "Chase the Missing Angle"
+const margin = 24
+const column_width = boards.width + margin
+const page_width = 2 * column_width + margin
+const header_height = 84
+const line_height = 18
+const gray = "#5a6572"
+
+// Some markup, and how far down the page it reaches.
+type Column { parts: List<Html> = [], height: Int = 0 }
+
+// Adds text, wrapped to the width of a picture.
+fn Column.write(edit self, text: Str, indent: Int, font_size: Int, color: Str) {
+  // Capitals are wider, and there are many of them in a question.
+  rows = wrapping.at_spaces(text, F64(boards.width - indent), word => {
+    capitals = word.bytes.count(byte => byte is 'A'..='Z')
+    F64(font_size) * (0.52 * F64(word.char_count()) + 0.2 * F64(capitals))
+  })
+
+  for row in rows {
+    @height += line_height
+    @parts.push(
+      "<text x='{indent}' y='{@height}' font-size='{font_size}' fill='{color}'>{row}</text>\n"
+    )
+  }
+}
+
+fn Column.heading(edit self, number: Int, text: Str, color: Str) {
+  @parts.push(
+    "<text y='{@height + line_height}' font-size='16' font-weight='bold'>{number}</text>\n"
+  )
+  @write(text, 14 + 10 * "{number}".size, 15, color)
+}
+
+fn Column.draw(edit self, puzzle: Puzzle, shows_steps: Bool) {
+  @parts.push(
+    "<g transform='translate(0 {@height})'>\n{pictures.picture(puzzle, shows_steps)}</g>\n"
+  )
+  @height += boards.height
+}
+
+// Adds a rule, with these columns side by side below it. A single one is drawn twice as large.
+fn Column.add_row(edit self, columns: [Column]) {
+  @parts.push("<path d='M {margin},{@height} H {page_width - margin}' stroke='#ccd2d9'/>\n")
+  @height += 8
+  scale = 2 / columns.size
+  for at, column in columns {
+    @parts.push(
+      "<g transform='translate({margin + at * column_width} {@height}) scale({scale})'>\n{column.parts}</g>\n"
+    )
+  }
+
+  tallest = columns.map(column => column.height).max() else panic("a row has columns")
+  @height += scale * tallest + 10
+}
+
+pub fn Batch.worksheet(self) -> Text {
+  var cells = List<Column>()
+  for at, puzzle in @puzzles {
+    var cell = Column {}
+    cell.heading(at + 1, wording.question(puzzle.drawing.figure), ink)
+    cell.height += 6
+    cell.draw(puzzle, shows_steps: false)
+    cells.push(cell)
+  }
+
+  if cells.size > 1 and cells.size % 2 == 1 { cells.push(Column {}) }
+  var body = Column { height: header_height }
+  for row in cells.chunks(2) { body.add_row(row) }
+
+  page(title, "Work out the angle marked x, and give a reason for each step.", body, @recipe)
+}
+
+pub fn Batch.illustrated_key(self) -> Text {
+  var body = Column { height: header_height }
+  for at, puzzle in @puzzles {
+    explanation = wording.explain(puzzle.chain, puzzle.drawing.figure)
+    var figure = Column {}
+    figure.heading(at + 1, explanation.answer, pictures.color(:target))
+    figure.height += 6
+    figure.draw(puzzle, shows_steps: true)
+    body.add_row([figure, steps_column(explanation)])
+  }
+
+  page("{title}: key", "Each numbered arc is the angle that's found in that step.", body, @recipe)
+}
+
+fn steps_column(explanation: wording.Explanation) -> Column {
+  var column = Column {}
+  column.write(explanation.givens, 0, 15, pictures.color(:given))
+  for at, step in explanation.steps {
+    column.height += 14
+    column.parts.push(pictures.badge("{at + 1}", 8.0, F64(column.height + line_height - 5)))
+    column.write(step.working, 24, 15, ink)
+    column.write(step.reason, 24, 13, gray)
+  }
+
+  column
+}
+
+pub fn Batch.plain_key(self) -> Text {
+  var text = ""
+  for at, puzzle in @puzzles {
+    text += "{wording.explain(puzzle.chain, puzzle.drawing.figure).plain_text(at + 1)}\n"
+  }
+
+  "{text}{@recipe}\n"
+}
+
+fn page(heading: Str, instruction: Str, body: Column, recipe: Str) -> Text {
+  height = body.height + 34
+  svg: Html = """
+    <svg xmlns='http://www.w3.org/2000/svg' width='{page_width}' height='{height}' viewBox='0 0 {page_width} {height}' font-family='Helvetica, Arial, sans-serif' fill='{ink}'>
+    <title>{heading}</title>
+    <rect width='{page_width}' height='{height}' fill='white'/>
+    <text x='{margin}' y='44' font-size='24' font-weight='bold'>{heading}</text>
+    <text x='{margin}' y='68' font-size='15' fill='{gray}'>{instruction}</text>
+    {body.parts}<text x='{margin}' y='{height - 16}' font-size='10' fill='{gray}'>{recipe}</text>
+    </svg>
+
+    """
+  svg.xml()
+}
