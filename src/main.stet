@@ -1,21 +1,84 @@
 // The command line. No other module reads or writes anything.
 import cli
 import io
-import ./facts
+import random
+import ./facts { Syllabus }
+import ./puzzles { Puzzle, StepCount }
+import ./sheets { Batch }
+
+type PuzzleCount = Int where it >= 1
+type Seed = Int where it >= 0
+type Output = worksheet | key | text
 
 // Makes angle-chasing puzzles, with a key that gives a reason for each step.
 data Options {
-  list_facts: Bool,  // list the facts that a key can use
+  facts: Syllabus?,        // use only these facts, as in line,triangle,isosceles
+  steps: StepCount = 4,    // how many deductions it takes to find x
+  count: PuzzleCount = 6,  // how many puzzles to make
+  seed: Seed?,             // make the same puzzles as before, and not fresh ones
+  out: cli.File?,          // save the worksheet and both keys in this folder
+  print: Output?,          // what to print, if not the worksheet
+  list_facts: Bool,        // list the facts that a key can use
+}
+  where out is none or print is none, "use either --out or --print",
+    seed is not none or print is none or print == :worksheet,
+    "to print a key, give the --seed at the foot of its worksheet"
+
+Options is cli.Cli {
+  facts as "-f --facts LIST",
+  steps as "-s --steps",
+  count as "-n --count",
+  out as "-o --out FOLDER",
+  print as "-p --print"
 }
 
-Options is cli.Cli
+data NoPuzzle {}
+
+fn make_batch(options: Options, seed: Seed) -> Batch {
+  syllabus = options.facts else Syllabus.everything()
+  var made = List<Puzzle>()
+  for number in 0..options.count {
+    var rng = random.stream(seed, number)
+    made.push(puzzles.make(syllabus, options.steps, edit rng) else fail NoPuzzle {})
+  }
+
+  recipe = "chase --seed {seed} --steps {options.steps} --count {options.count} --facts {syllabus}"
+  Batch { puzzles: made, recipe }
+}
+
+// The seed is in each name, so that a fresh batch doesn't replace last week's.
+fn save(batch: Batch, folder: Path, seed: Seed) {
+  io.make_folders(folder)
+  io.save("{folder}/{seed}-worksheet.svg", batch.worksheet())
+  io.save("{folder}/{seed}-key.svg", batch.illustrated_key())
+  io.save("{folder}/{seed}-key.txt", batch.plain_key())
+  io.write_stdout("Saved {seed}-worksheet.svg, {seed}-key.svg and {seed}-key.txt.\n")
+}
 
 fn run(options: Options) {
-  if options.list_facts { io.write_stdout(facts.listing()) }
+  if options.list_facts { return io.write_stdout(facts.listing()) }
+
+  seed = options.seed else Random.below(1_000_000_000)
+  batch = make_batch(options, seed)
+  if options.out is some(folder) { return save(batch, folder.path(), seed) }
+  io.write_stdout(match options.print else :worksheet {
+    :worksheet => batch.worksheet()
+    :key => batch.illustrated_key()
+    :text => batch.plain_key()
+  })
 }
 
 fn main() -> u8 {
   options = cli.read<Options>("chase") catch e { return cli.report(e) }
-  run(options) catch e { return io.report(3, "chase: {e}") }
+  run(options) catch e {
+    return match e {
+      NoPuzzle(_) => io.report(
+        1,
+        "chase: found no readable puzzle of {options.steps} steps with those facts. Try fewer steps or more facts.",
+      )
+      io.Error(error) => io.report(3, "chase: {error}")
+    }
+  }
+
   0
 }

@@ -23,3 +23,18 @@ expect_text out 'Angles in a triangle'
 
 expect_exit 0 "$PROGRAM" --help
 expect_text out usage
+
+expect_exit 0 "$PROGRAM" --seed 7 --out week/one
+expect_exit 0 "$PROGRAM" --seed 7 --print key
+cmp out week/one/7-key.svg
+
+# A year's puzzles, and then long ones.
+expect_exit 0 "$PROGRAM" --seed 1 --count 300 --print text
+test "$(grep -c '^ 4\. x = ' out)" = 300
+expect_exit 0 "$PROGRAM" --seed 1 --steps 10 --print text
+test "$(grep -c '^10\. x = ' out)" = 6
+
+# The search gives up by itself, however much is asked of it.
+most=9223372036854775807
+expect_exit 1 "$PROGRAM" --seed $most --steps $most --count $most
+expect_text err 'Try fewer steps or more facts'
