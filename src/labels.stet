@@ -36,10 +36,22 @@ pub fn arrange(drawing: Drawing, chain: Chain) -> List<Label> {
 
   for given in chain.givens { layout.label_angle(given, :given, "{given.degrees()}°") }
   layout.label_angle(chain.target(), :target, "x")
+  if has_stray_label(layout.labels) { fail Crowded {} }
+
   for point in 0..figure.positions.size { layout.label_point(point, chain) }
   for at, step in chain.steps[..chain.steps.size - 1] { layout.number_step(step.angle, at + 1) }
 
   layout.labels
+}
+
+// A narrow angle pushes its label far out, where it may seem to belong to another marked angle.
+fn has_stray_label(labels: [Label]) -> Bool {
+  vertices = labels.filter_map(label => label.arc?.center)
+  labels.any(label => {
+    own = label.arc?.center else return false
+    reach = (own - label.center).length() + 4.0
+    vertices.any(vertex => vertex != own and (vertex - label.center).length() < reach)
+  })
 }
 
 type Layout { figure: read Figure, board: Board, labels: List<Label> = [] }

@@ -31,3 +31,22 @@ test "an angle that's too narrow for its label is crowded" {
   expect labeled(fork(30), Angle { vertex: 0, from: 0, to: 30 }, 1).size == 6
   expect labeled(fork(8), Angle { vertex: 0, from: 0, to: 8 }, 1) fails Crowded {}
 }
+
+test "a label that's nearer to another marked angle than to its own is stray" {
+  wide = Arc {
+    center: vec2(66.0, 144.0),
+    radius: 18.0,
+    angle: Angle { vertex: 5, from: 0, to: 114 },
+  }
+
+  narrow = Arc {
+    center: vec2(26.0, 234.0),
+    radius: 40.0,
+    angle: Angle { vertex: 4, from: 294, to: 329 },
+  }
+
+  near = Label { role: :given, text: "114°", center: vec2(84.0, 171.0), arc: wide }
+  far = Label { role: :given, text: "35°", center: vec2(64.0, 191.0), arc: narrow }
+  expect has_stray_label([near, far])
+  expect not has_stray_label([near, Label { ..far, center: vec2(54.0, 202.0) }])
+}

@@ -1,5 +1,7 @@
 import random
-import ./facts { Syllabus }
+import ./facts { Fact, Syllabus }
+import ./marker
+import ./paper { Paper }
 
 fn batch_of(count: Size) -> Batch {
   var rng = random.new(1)
@@ -22,4 +24,29 @@ test "the worksheet has each figure, and only the key has its steps" {
 test "six puzzles fit a page of A4" {
   height = batch_of(6).worksheet().split('\'').get(5)?.to_int() else panic("the SVG has a height")
   expect page_width < height <= page_width * 297 / 210
+}
+
+// Prints one puzzle, has it marked, and returns the facts that its key cites.
+fn marked(seed: Int, syllabus: Syllabus, step_count: puzzles.StepCount) -> List<Text> {
+  var rng = random.new(seed)
+  puzzle = puzzles.make(syllabus, step_count, edit rng) else panic("these facts have a puzzle")
+  batch = Batch { puzzles: [puzzle], recipe: "the recipe" }
+  cited = marker.mark(batch.worksheet(), batch.plain_key())
+  expect cited.size == step_count
+  expect Paper(batch.worksheet()).is_readable() and Paper(batch.illustrated_key()).is_readable()
+  cited.flat_map(names => names)
+}
+
+test "printed keys of every length get full marks, and use every fact between them" {
+  var seen = Set<Text>()
+  for seed in 0..90 {
+    seen.extend(marked(seed, Syllabus.everything(), 2 + seed % 9))
+  }
+
+  expect seen.size == Fact.all.size
+}
+
+test "a printed key gets full marks with any class's facts" (seed: Int, more: [Fact; 4]) {
+  syllabus = Syllabus { facts: [Fact.line, Fact.triangle] + more }
+  for name in marked(seed, syllabus, 4) { expect syllabus.facts.any(fact => fact.name == name) }
 }

@@ -1,0 +1,172 @@
+// Marks a printed key against its printed worksheet, as a strict teacher would. Like paper.tests,
+// it shares no code with the program.
+import ./paper { Corner, Paper, between, heading }
+
+type Marker { sheet: Paper, question: Text, known: List<Corner> }
+
+// Checks a worksheet of one puzzle, and returns the names of the facts that each step cites.
+pub fn mark(worksheet: Str, key: Str) -> List<List<Text>> {
+  sheet = Paper(worksheet)
+  givens = sheet.labeled("given")
+  for (text, corner) in givens { expect text == "{corner.degrees()}°" }
+
+  lines = key.lines()
+  stated = lines[1].split_text("∠")
+    .list()[1..]
+    .map(given => (between(given, "= ", "°") + "°", sheet.angle(given[..3])))
+  expect stated.size == givens.size and stated.all(given => givens.has(given))
+
+  question = between(worksheet, "font-weight='bold'>1</text>", "<g")
+  var marker = Marker { sheet, question, known: givens.map(given => given.1) }
+  var cited = List<List<Text>>()
+  for step in lines[2..lines.size - 2].chunks(2) {
+    cited.push(marker.mark_step(step[0][4..].trim_prefix("x = "), step[1].trim()))
+  }
+
+  answer = marker.known[marker.known.size - 1]
+  expect sheet.labeled("target") == [("x", answer)]
+  expect lines[0] == "Puzzle 1: x = {answer.degrees()}°"
+  cited
+}
+
+fn Marker.mark_step(edit self, working: Str, reason: Str) -> List<Text> {
+  sides = working.split_text(" = ").list()
+  found = @sheet.angle(sides[0].trim_prefix("∠"))
+  expect not @known.has(found)
+  for side in sides[1..] { expect @evaluate(side) == found.degrees() }
+
+  facts: List<Text> =
+    keywords.filter(keyword => reason.contains(keyword.0)).map(keyword => keyword.1)
+  place = if reason.has('(') { between(reason, "(", ")") } else { "" }
+  expect @applies(facts, place, found, sides[1])
+  @known.push(found)
+  facts
+}
+
+const keywords: List<(Text, Text)> = [
+  ("on a straight line", "line"),
+  ("around a point", "point"),
+  ("Vertically opposite", "vertical"),
+  ("Adjacent", "adjacent"),
+  ("isosceles", "isosceles"),
+  ("in a triangle", "triangle"),
+  ("exterior", "exterior"),
+  ("equilateral", "equilateral"),
+  ("of a square", "square"),
+  ("in a quadrilateral", "quadrilateral"),
+  ("Alternate", "alternate"),
+  ("Corresponding", "corresponding"),
+  ("Co-interior", "cointerior"),
+]
+
+fn numbers(sum: Str) -> List<Int> {
+  sum.words().filter(word => word.contains("°")).map(word => {
+    word.trim_prefix("(").cut_text("°").0.to_int() else panic("every angle is a whole number")
+  })
+}
+
+fn Marker.evaluate(self, sum: Str) -> Int {
+  if sum.strip_prefix("∠") is some(name) {
+    expect @known.has(@sheet.angle(name))
+    return @sheet.angle(name).degrees()
+  }
+
+  terms = numbers(sum)
+  if sum.has('+') { return terms.sum() }
+  difference = terms[0] - terms[1..].sum()
+  if not sum.ends_with(") ÷ 2") { return difference }
+  expect difference % 2 == 0
+  difference / 2
+}
+
+fn Marker.applies(self, facts: [Text], place: Str, found: Corner, sum: Str) -> Bool {
+  terms = numbers(sum)
+  match facts.join(" ") {
+    "line" => {
+      straight = @sheet.angle(place)
+      straight.degrees() == 180 == terms[0]
+        and straight.vertex == found.vertex
+        and @knows_beside(found, terms[1..])
+    }
+    "point" =>
+      terms[0] == 360 and @sheet.point(place) == found.vertex and @knows_beside(found, terms[1..])
+    "adjacent" => terms.size > 1 and @knows_beside(found, terms)
+    "vertical" => @known.has(Corner { ..found, arms: found.arms.map(opposite).sorted() })
+    "triangle" => place.size == 3 and @completes(@sheet.corners(place), found)
+    "quadrilateral" => place.size == 4 and @completes(@sheet.corners(place), found)
+    "exterior" => @is_by_exterior(@sheet.corners(place), found)
+    "equilateral" => place.size == 3 and @is_regular(place, found)
+    "square" => place.size == 4
+      and @is_regular(place, found)
+      and @question.cut_text("square").0.contains(place)
+    "isosceles" => @completes(@isosceles(place)[1..], found)
+    "isosceles triangle" =>
+      @isosceles(place).has(found) and @isosceles(place).any(corner => @known.has(corner))
+    "alternate" | "corresponding" | "cointerior" => @is_by_parallels(facts[0], place, found)
+    else => false
+  }
+}
+
+fn opposite(degrees: Int) -> Int { (degrees + 180) % 360 }
+
+fn Marker.knows_beside(self, found: Corner, sizes: [Int]) -> Bool {
+  sizes.all(
+    size => @known.any(corner => corner.vertex == found.vertex and corner.degrees() == size)
+  )
+}
+
+// Whether `found` is the only one of these angles that wasn't known.
+fn Marker.completes(self, corners: [Corner], found: Corner) -> Bool {
+  corners.filter(corner => not @known.has(corner)) == [found]
+}
+
+fn Marker.is_by_exterior(self, corners: [Corner], found: Corner) -> Bool {
+  corners.any(corner => [0, 1].any(kept => {
+    outside = Corner {
+      ..corner,
+      arms: [corner.arms[kept], opposite(corner.arms[1 - kept])].sorted(),
+    }
+
+    @completes(corners.filter(other => other != corner) + [outside], found)
+  }))
+}
+
+fn Marker.is_regular(self, polygon: Str, found: Corner) -> Bool {
+  around = polygon + polygon
+  ticks = List.filled_by(polygon.size, i => @sheet.ticks(around[i..i + 2]))
+  corners = @sheet.corners(polygon)
+  ticks.all(count => count == ticks[0] and count > 0)
+    and corners.has(found)
+    and corners.all(corner => corner.degrees() == found.degrees())
+}
+
+// Takes legs such as "AB = AC", which have to be ticked alike. Returns the apex, and then the base
+// angles.
+fn Marker.isosceles(self, legs: Str) -> List<Corner> {
+  (one, other) = (legs.first_bytes(2), legs.last_bytes(2))
+  expect @sheet.ticks(one) > 0 and @sheet.ticks(one) == @sheet.ticks(other)
+  apex = if other.has(one[0]) { one[..1] } else { one[1..] }
+  @sheet.corners("{one.replace(apex, "")}{apex}{other.replace(apex, "")}")
+}
+
+fn Marker.is_by_parallels(self, fact: Str, lines: Str, found: Corner) -> Bool {
+  (one, other) = (lines.first_bytes(2), lines.last_bytes(2))
+  expect @sheet.arrows(one) > 0 and @sheet.arrows(one) == @sheet.arrows(other)
+  (near, far) = if @sheet.is_on(found.vertex, one) { (one, other) } else { (other, one) }
+  expect @sheet.is_on(found.vertex, near)
+  slope = heading(@sheet.point(near[..1]), @sheet.point(near[1..])) % 180
+  along = found.arms.first_where(arm => arm % 180 == slope) else return false
+  across = found.arms.sum() - along
+
+  arms = match fact {
+    "alternate" => [opposite(along), opposite(across)]
+    "corresponding" => [along, across]
+    else => [along, opposite(across)]
+  }
+
+  @known.any(partner => {
+    offset = partner.vertex - found.vertex
+    is_on_transversal = (offset.y.atan2(offset.x) - F64(across).to_radians()).sin().abs() < 0.001
+    is_on_transversal and partner.arms == arms.sorted() and @sheet.is_on(partner.vertex, far)
+  })
+}

@@ -1,0 +1,168 @@
+// Reads a printed figure back from its SVG, as someone with a ruler and a protractor would. It
+// shares no code with the program, so that it can judge it.
+import vectors { Vec2, vec2 }
+
+type Spot = Vec2<F64>
+data Line { start: Spot, end: Spot }
+data Writing { text: Text, class: Text, center: Spot }
+
+// A measured angle. Its arms are whole headings, with the lower one first.
+pub data Corner { vertex: Spot, arms: List<Int> }
+
+pub type Paper {
+  edges: List<Line> = [],
+  marks: List<Line> = [],
+  wedges: List<Corner> = [],
+  writings: List<Writing> = [],
+}
+
+pub fn Paper.new(svg: Str) -> Paper {
+  var paper = Paper {}
+  for element in between(svg, "<g class='figure'", "</g>").lines() {
+    if element.starts_with("<line") {
+      line = Line { start: spot_of(element, "x1", "y1"), end: spot_of(element, "x2", "y2") }
+      if attribute(element, "class") == "edge" {
+        paper.edges.push(line)
+      } else {
+        paper.marks.push(line)
+      }
+    } else if element.starts_with("<text") {
+      center = spot_of(element, "x", "y") - vec2(0.0, 5.0)
+      paper.writings.push(Writing {
+        text: between(element, ">", "<"),
+        class: attribute(element, "class"),
+        center,
+      })
+    } else if element.contains(" Z'") {
+      words = attribute(element, "d").words().list()
+      paper.wedges.push(measure(spot(words[1]), spot(words[9]), spot(words[7])))
+    }
+  }
+
+  paper
+}
+
+pub fn between(text: Str, open: Str, close: Str) -> Text {
+  (text.cut_text(open).1 else panic("the text has the opening")).cut_text(close).0
+}
+
+fn attribute(element: Str, name: Str) -> Text { between(element, " {name}='", "'") }
+
+fn spot_of(element: Str, x: Str, y: Str) -> Spot {
+  spot("{attribute(element, x)},{attribute(element, y)}")
+}
+
+fn spot(pair: Str) -> Spot {
+  numbers = pair.split(',').map(number => number.to_float() else panic("it's a number"))
+  vec2(numbers[0], numbers[1])
+}
+
+pub fn heading(from: Spot, to: Spot) -> Int {
+  degrees = (to.y - from.y).atan2(to.x - from.x).to_degrees()
+  expect (degrees - degrees.round()).abs() < 0.06
+  (degrees.round().to_int() else panic("it's finite")).floor_mod(360)
+}
+
+fn measure(one: Spot, vertex: Spot, other: Spot) -> Corner {
+  Corner { vertex, arms: [heading(vertex, one), heading(vertex, other)].sorted() }
+}
+
+pub fn Corner.degrees(self) -> Int { min(@arms[1] - @arms[0], 360 - @arms[1] + @arms[0]) }
+
+fn Corner.surrounds(self, at: Spot) -> Bool {
+  toward = (at.y - @vertex.y).atan2(at.x - @vertex.x)
+  spread = @arms.map(arm => (toward - F64(arm).to_radians()).cos().acos().to_degrees())
+  spread[0] + spread[1] < F64(@degrees()) + 0.1
+}
+
+fn Line.passes(self, at: Spot) -> Bool {
+  along = @end - @start
+  (at - @start).cross(along).abs() / along.length() < 0.05 and (at - @start).dot(at - @end) <= 0.0
+}
+
+fn Line.is_square_to(self, other: Line) -> Bool {
+  (@end - @start).normalize_or_zero().dot((other.end - other.start).normalize_or_zero()).abs()
+    < 0.01
+}
+
+// A letter names the nearest point.
+pub fn Paper.point(self, letter: Str) -> Spot {
+  center = @writings.first_where(writing => writing.text == letter)?.center
+    else panic("the letter is shown")
+  ends = @edges.map(edge => edge.start) + @edges.map(edge => edge.end)
+  ends.min_by(end => (end - center).length()) else panic("there are edges")
+}
+
+// Returns a line such as "AB", which has to be drawn all the way.
+fn Paper.line(self, name: Str) -> Line {
+  line = Line { start: @point(name[..1]), end: @point(name[1..]) }
+  parts = @edges.filter(edge => line.passes(edge.start) and line.passes(edge.end))
+  var undrawn = (line.end - line.start).length()
+  for part in parts { undrawn -= (part.end - part.start).length() }
+  expect undrawn.abs() < 0.1
+  line
+}
+
+pub fn Paper.is_on(self, at: Spot, line: Str) -> Bool { @line(line).passes(at) }
+
+pub fn Paper.angle(self, name: Str) -> Corner {
+  one = @line(name[..2])
+  measure(one.start, one.end, @line(name[1..]).end)
+}
+
+pub fn Paper.corners(self, polygon: Str) -> List<Corner> {
+  around = polygon + polygon
+  List.filled_by(polygon.size, i => @angle(around[i..i + 3]))
+}
+
+// Ticks only count on a side that has no other point along it.
+pub fn Paper.ticks(self, side: Str) -> Int {
+  line = @line(side)
+  expect @edges.count(edge => line.passes(edge.start) and line.passes(edge.end)) == 1
+  @marks.count(mark => line.passes(mark.start.mix(mark.end, 0.5)) and mark.is_square_to(line))
+}
+
+pub fn Paper.arrows(self, name: Str) -> Int {
+  line = @line(name)
+  @marks.count(mark => line.passes(mark.start) and not mark.is_square_to(line)) / 2
+}
+
+// Returns each label of this class, with the nearest shaded angle that it's in.
+pub fn Paper.labeled(self, class: Str) -> List<(Text, Corner)> {
+  @writings.filter(writing => writing.class == class).map(label => {
+    around = @wedges.filter(wedge => wedge.surrounds(label.center))
+    nearest = around.min_by(wedge => (wedge.vertex - label.center).length())
+      else panic("a label is in its angle")
+    (copy label.text, copy nearest)
+  })
+}
+
+// This goes by the size of Helvetica's characters, and tries each line at 500 places.
+pub fn Paper.is_readable(self) -> Bool {
+  for i, writing in @writings {
+    half = writing.half_size()
+    if not is_within(writing.center - vec2(225.0, 165.0), vec2(225.0, 165.0) - half) {
+      return false
+    }
+
+    for other in @writings[..i] {
+      if is_within(other.center - writing.center, half + other.half_size()) { return false }
+    }
+
+    for line in @edges + @marks {
+      for part in 0..=500 {
+        if is_within(line.start.mix(line.end, F64(part) / 500.0) - writing.center, half) {
+          return false
+        }
+      }
+    }
+  }
+
+  true
+}
+
+fn Writing.half_size(self) -> Spot { vec2(max(5.5, 3.9 * F64(@text.char_count())), 5.5) }
+
+fn is_within(offset: Spot, half: Spot) -> Bool {
+  offset.x.abs() <= half.x and offset.y.abs() <= half.y
+}
