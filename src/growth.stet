@@ -15,7 +15,7 @@ pub type Piece =
   | trapezoid
   | parallel_line  // through a corner, and parallel to another side
   | parallel_cut   // across a shape, and parallel to one of its sides
-  | cut            // from a corner, across a shape
+  | cut            // from a corner or a side, across a shape
   | join           // between two points that are already there
   | extension      // a side that runs on past its corner
   | bow_tie        // two sides that run on past their corner, to make a second triangle
@@ -300,20 +300,23 @@ fn add_parallel_line(edit figure: Figure, edit rng: Rng) {
   }
 }
 
+fn split_near_middle(edit figure: Figure, edge: Edge, edit rng: Rng) -> Point {
+  figure.split(edge, figure.segment(edge).at(length_between(0.45, 0.62, edit rng)))
+}
+
 fn add_parallel_cut(edit figure: Figure, edit rng: Rng) {
   transversal = any_ray(figure, edit rng)
   model = any_branch(figure, transversal, edit rng)
-  from =
-    figure.split(transversal, figure.segment(transversal).at(length_between(0.45, 0.62, edit rng)))
+  from = split_near_middle(edit figure, transversal, edit rng)
   to = cast(edit figure, from, model.direction)
   figure.mark_parallel((model.from, model.to), (from, to))
 }
 
 fn add_cut(edit figure: Figure, edit rng: Rng) {
-  corner = rng.below(figure.positions.size)
-  gap = rng.choice(figure.gaps(corner).filter(gap => 50 <= gap.degrees() <= 180))
-    else fail Misfit {}
-  _ = cast(edit figure, corner, turn(gap.from, rng.between(25, gap.degrees() - 25)))
+  edge = any_ray(figure, edit rng)
+  from = if rng.chance(0.3) { split_near_middle(edit figure, edge, edit rng) } else { edge.from }
+  gap = rng.choice(figure.gaps(from).filter(gap => 50 <= gap.degrees() <= 180)) else fail Misfit {}
+  _ = cast(edit figure, from, turn(gap.from, rng.between(25, gap.degrees() - 25)))
 }
 
 fn add_join(edit figure: Figure, edit rng: Rng) {

@@ -15,9 +15,9 @@ pub type StepCount = Int where it >= 2
 
 pub data Puzzle { drawing: Drawing, chain: Chain, labels: List<Label> }
 
-// Comparing more figures than this makes the puzzles more alike.
-const figures_to_compare = 12
-const figures_before_giving_up = 3000
+// Comparing more figures leaves fewer idle lines, but makes the puzzles more alike.
+const figures_to_compare = 30
+const figures_before_giving_up = 10_000
 const max_pieces = 8
 const draws_of_givens = 6
 
@@ -94,7 +94,7 @@ fn merit(chain: Chain, figure: Figure) -> Int {
   facts = Set.of(chain.steps.map(step => step.relation.reason.facts()[0])).size
   idle_edges = figure.edges.count(edge => not is_used(edge, chain, figure))
   is_copied = chain.givens.any(given => given.degrees() == chain.target().degrees())
-  3 * facts - 3 * idle_edges - max(chain.givens.size, 2) - if is_copied { 6 } else { 0 }
+  3 * facts - 5 * idle_edges - max(chain.givens.size, 2) - if is_copied { 6 } else { 0 }
 }
 
 fn is_used(edge: Edge, chain: Chain, figure: Figure) -> Bool {

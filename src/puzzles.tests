@@ -20,3 +20,14 @@ test "facts that lead nowhere make no puzzle" {
   var rng = random.new(1)
   expect make(Syllabus { facts: [:square] }, 2, edit rng) is none
 }
+
+test "most puzzles use every line that's drawn" {
+  var rng = random.new(1), lean = 0
+  for _ in 0..40 {
+    puzzle = make(Syllabus.everything(), 4, edit rng) else panic("every seed has a puzzle")
+    figure = puzzle.drawing.figure
+    if figure.edges.all(edge => is_used(edge, puzzle.chain, figure)) { lean += 1 }
+  }
+
+  expect lean >= 32
+}

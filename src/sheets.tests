@@ -50,3 +50,7 @@ test "a printed key gets full marks with any class's facts" (seed: Int, more: [F
   syllabus = Syllabus { facts: [Fact.line, Fact.triangle] + more }
   for name in marked(seed, syllabus, 4) { expect syllabus.facts.any(fact => fact.name == name) }
 }
+
+test "a class that only knows the triangle's sum gets triangles that share a corner" {
+  expect marked(each(0..5), Syllabus { facts: [:triangle] }, 2) == ["triangle", "triangle"]
+}

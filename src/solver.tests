@@ -59,7 +59,9 @@ fn angles_within(limit: Int, solver: Solver, givens: [Angle]) -> Set<Angle> {
 
 test "the search for shortcuts agrees with a slow model" {
   var verdicts = Set<Bool>()
-  for seed in 0..60 {
+
+  // Shortcuts are rare, so it takes many figures to meet some.
+  for seed in 0..600 {
     var rng = random.new(seed)
     figure = samples.overgrown(seed, Syllabus.everything())
     solver = Solver(survey.relations_in(figure), Syllabus.everything())
