@@ -84,9 +84,9 @@ fn justification(reason: Reason) -> Text {
     :vertical | :adjacent => none
     :triangle(corners) | :exterior(corners) | :equilateral(corners) => polygon_name(corners)
     :square(corners) | :quadrilateral(corners) => polygon_name(corners)
-    :base_angles(one, other) | :isosceles_sum(one, other) => "{side_name(one)} = {side_name(other)}"
+    :base_angles(one, other) | :isosceles_sum(one, other) => comparison(one, "=", other)
     :alternate(one, other) | :corresponding(one, other) | :cointerior(one, other) =>
-      "{side_name(one)} ∥ {side_name(other)}"
+      comparison(one, "∥", other)
   }
 
   var statements: List<Text> = reason.facts().map(fact => "{fact.statement}")
@@ -98,7 +98,9 @@ fn size(angle: Angle) -> Text { "{angle.degrees()}°" }
 
 fn angle_name(angle: Angle, figure: Figure) -> Text { "∠{spell(figure.points_of(angle))}" }
 
-fn side_name(side: Side) -> Text { path_name([side.0, side.1]) }
+fn comparison(one: Side, sign: Str, other: Side) -> Text {
+  [one, other].map(side => path_name([side.0, side.1])).sorted().join(" {sign} ")
+}
 
 // A line or a polygon has several names, and these choose the first in the alphabet.
 fn path_name(points: [Point]) -> Text { spell(min(copy points, points.reversed())) }

@@ -10,6 +10,7 @@ expect description(["DEF", "ABC", "AGH"], "straight line")
   == "ABC, AGH and DEF are straight lines. "
 
 expect polygon_name([4, 2, 1, 5]) == "BCEF"
+expect comparison((6, 1), "=", (6, 0)) == "AH = BH"
 
 test "the key gives the working and a reason for each step" {
   flag = samples.marked_flag()
