@@ -14,3 +14,21 @@
 4. Any equal sides or parallel lines that the key relies on are marked, and every mark is true.
 5. x is as many deductions away as I asked for. The permitted facts offer no shorter way.
 6. I can read every label: none touches another label or a line, or runs off the picture.
+
+## Other rules
+- A step finds one angle by one fact, even if that's just a square's 90°. The exception goes between
+  an isosceles triangle's apex and a base angle, and needs both `isosceles` and `triangle`.
+- Keys use no reflex angles and no concave quadrilaterals. Alternate and co-interior angles are the
+  ones between the parallels.
+- Lines count as parallel only if they have arrows, even when they're a square's opposite sides.
+- A figure may have a line or a mark that its key doesn't need. It has no squares, ticks or arrows
+  unless a permitted fact is about them.
+- A ticked side has no other point along it, and lines meet only at lettered points. No bend is
+  within 10° of straight. The question names each square that was attached, and each line through
+  three points or more.
+- A puzzle has one to five givens. The key uses them all, and the permitted facts find none of them
+  from the others. Neither x nor a given is a right angle, or has a line through it.
+- A figure is also crowded if an angle's label is nearer to another marked corner than to its own,
+  or if the key's step numbers don't fit. A step's number sits on its own arc.
+- A puzzle depends on the seed, its number, the facts and the steps, so a larger `--count` only adds
+  puzzles. Saving the same seed in the same folder replaces its three files.
