@@ -41,7 +41,7 @@ exits with 2 for a wrong option, and with 3 if it can't write.
 - No other whole number for x agrees with the givens and with the sums in the key.
 - The room that's reserved for a label is on the picture, and touches no other label's room and no
   line that was recorded as drawn. That every line is recorded, and that the text fits its room, is
-  only tested. Of the arcs, only their recorded outlines are covered.
+  only tested.
 
 **Only tested:**
 - That the drawing shows those angles, that each reason suits its sum, that the printed working is

@@ -101,7 +101,10 @@ pub proof fn no_stroke_runs_through_a_label(
 
   prove stroke.misses(label)
   if covers(label, x, y, whole) {
+    // The stroke's bounds would meet the label from side to side.
     ranges_meet(stroke.start.x, stroke.end.x, label.low.x, label.high.x, part, whole)
+
+    // They would from top to bottom too.
     ranges_meet(stroke.start.y, stroke.end.y, label.low.y, label.high.y, part, whole)
 
     // The point is on the line, so the corners can't all be on one side of it.
@@ -145,5 +148,6 @@ proof fn side_from_point(
     + rise * (stroke.start.x * whole + run * part)
   claim stroke.side_of(corner_x, corner_y).sign() == side.sign()
 
+  // The terms in `part` cancel, which leaves a positive multiple.
   prove side == stroke.side_of(corner_x, corner_y) * whole
 }

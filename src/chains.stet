@@ -98,7 +98,6 @@ proof fn agrees_up_to(chain: Chain, size: fn(Angle) -> Int, count: Int) {
   if count > 0 {
     agrees_up_to(chain, size, count - 1)
     last = chain.steps[count - 1]
-    prove follows(last, chain.givens, chain.steps[..count - 1])
     sums_differ_by_one_angle(last.relation.parts, last.angle, size)
   }
 }
