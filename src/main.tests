@@ -1,7 +1,35 @@
 // These tests run the real main on a simulated machine.
 import server/scenarios { CommandResult, read_file, run_command, write_file }
+import ./marker { Request }
+import ./pages { Printout }
 
 fn with_tool(scene: fn()) { scenarios.run(main, autostart: false, scene) }
+
+// Runs the command with this seed and these options, and returns what it saved.
+fn saved(seed: Seed, options: Str) -> Printout {
+  expect run_command("--seed {seed} --out sheets {options}").exit_code == 0
+  Printout {
+    worksheet: read_file("sheets/{seed}-worksheet.svg") else panic("it was saved"),
+    illustrated_key: read_file("sheets/{seed}-key.svg") else panic("it was saved"),
+    plain_key: read_file("sheets/{seed}-key.txt") else panic("it was saved"),
+  }
+}
+
+test "the usual sheet has six puzzles of four steps, each with its own key" with scenarios {
+  with_tool(() => {
+    names = facts.Fact.all.map(fact => "{fact.name}")
+    marker.mark(saved(2027, ""), Request { facts: names, step_count: 4, puzzle_count: 6 })
+  })
+}
+
+test "a sheet of any size has the facts and the steps that were asked for" with scenarios {
+  puzzle_count = each(1, 2, 3, 11)
+  with_tool(() => {
+    printout = saved(8, "--facts line,triangle,isosceles --steps 3 --count {puzzle_count}")
+    request = Request { facts: ["line", "triangle", "isosceles"], step_count: 3, puzzle_count }
+    marker.mark(printout, request)
+  })
+}
 
 test "--list-facts names each fact" with scenarios {
   with_tool(() => {

@@ -1,31 +1,48 @@
 // Marks a printed key against its printed worksheet, as a strict teacher would. Like paper.tests,
 // it shares no code with the program.
+import ./pages { PrintedPuzzle, Printout }
 import ./paper { Corner, Paper, between, heading }
+
+// What the teacher asked for. The facts go by their names on the command line.
+pub data Request { facts: List<Text>, step_count: Int, puzzle_count: Int }
+
+// Checks every puzzle of a printout, and returns the name of each fact that its key cites.
+pub fn mark(printout: Printout, request: Request) -> ignorable List<Text> {
+  puzzles = printout.puzzles()
+  expect puzzles.size == request.puzzle_count
+
+  var cited = List<Text>()
+  for puzzle in puzzles {
+    expect puzzle.steps.size == request.step_count
+    expect puzzle.figure.is_readable() and puzzle.key_figure.is_readable()
+    cited += mark_key(puzzle)
+  }
+
+  for fact in cited { expect request.facts.has(fact) }
+  cited
+}
 
 type Marker { sheet: Paper, question: Text, known: List<Corner> }
 
-// Checks a worksheet of one puzzle, and returns the names of the facts that each step cites.
-pub fn mark(worksheet: Str, key: Str) -> List<List<Text>> {
-  sheet = Paper(worksheet)
+fn mark_key(puzzle: PrintedPuzzle) -> List<Text> {
+  sheet = puzzle.figure
   givens = sheet.labeled("given")
   for (text, corner) in givens { expect text == "{corner.degrees()}°" }
 
-  lines = key.lines()
-  stated = lines[1].split_text("∠")
+  stated = puzzle.givens.split_text("∠")
     .list()[1..]
     .map(given => (between(given, "= ", "°") + "°", sheet.angle(given[..3])))
   expect stated.size == givens.size and stated.all(given => givens.has(given))
 
-  question = between(worksheet, "font-weight='bold'>1</text>", "<g")
-  var marker = Marker { sheet, question, known: givens.map(given => given.1) }
-  var cited = List<List<Text>>()
-  for step in lines[2..lines.size - 2].chunks(2) {
-    cited.push(marker.mark_step(step[0][4..].trim_prefix("x = "), step[1].trim()))
+  var marker = Marker { sheet, question: puzzle.question, known: givens.map(given => given.1) }
+  var cited = List<Text>()
+  for step in puzzle.steps {
+    cited += marker.mark_step(step.working.trim_prefix("x = "), step.reason)
   }
 
   answer = marker.known[marker.known.size - 1]
   expect sheet.labeled("target") == [("x", answer)]
-  expect lines[0] == "Puzzle 1: x = {answer.degrees()}°"
+  expect puzzle.answer == "x = {answer.degrees()}°"
   cited
 }
 

@@ -2,7 +2,7 @@
 // shares no code with the program, so that it can judge it.
 import vectors { Vec2, vec2 }
 
-type Spot = Vec2<F64>
+pub type Spot = Vec2<F64>
 data Line { start: Spot, end: Spot }
 data Writing { text: Text, class: Text, center: Spot }
 
@@ -46,14 +46,16 @@ pub fn between(text: Str, open: Str, close: Str) -> Text {
   (text.cut_text(open).1 else panic("the text has the opening")).cut_text(close).0
 }
 
-fn attribute(element: Str, name: Str) -> Text { between(element, " {name}='", "'") }
+pub fn attribute(element: Str, name: Str) -> Text { between(element, " {name}='", "'") }
 
-fn spot_of(element: Str, x: Str, y: Str) -> Spot {
+pub fn spot_of(element: Str, x: Str, y: Str) -> Spot {
   spot("{attribute(element, x)},{attribute(element, y)}")
 }
 
-fn spot(pair: Str) -> Spot {
-  numbers = pair.split(',').map(number => number.to_float() else panic("it's a number"))
+pub fn number_in(text: Str) -> F64 { text.to_float() else panic("it's a number") }
+
+pub fn spot(pair: Str) -> Spot {
+  numbers = pair.split(',').map(number_in)
   vec2(numbers[0], numbers[1])
 }
 

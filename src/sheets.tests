@@ -1,7 +1,7 @@
 import random
 import ./facts { Fact, Syllabus }
-import ./marker
-import ./paper { Paper }
+import ./marker { Request }
+import ./pages { Printout }
 
 fn batch_of(count: Size) -> Batch {
   var rng = random.new(1)
@@ -31,10 +31,14 @@ fn marked(seed: Int, syllabus: Syllabus, step_count: puzzles.StepCount) -> List<
   var rng = random.new(seed)
   puzzle = puzzles.make(syllabus, step_count, edit rng) else panic("these facts have a puzzle")
   batch = Batch { puzzles: [puzzle], recipe: "the recipe" }
-  cited = marker.mark(batch.worksheet(), batch.plain_key())
-  expect cited.size == step_count
-  expect Paper(batch.worksheet()).is_readable() and Paper(batch.illustrated_key()).is_readable()
-  cited.flat_map(names => names)
+  printout = Printout {
+    worksheet: batch.worksheet(),
+    illustrated_key: batch.illustrated_key(),
+    plain_key: batch.plain_key(),
+  }
+
+  names = syllabus.facts.map(fact => "{fact.name}")
+  marker.mark(printout, Request { facts: names, step_count, puzzle_count: 1 })
 }
 
 test "printed keys of every length get full marks, and use every fact between them" {

@@ -1,0 +1,120 @@
+// Reads whole printed pages, and gathers what they show under each puzzle's number. It shares no
+// code with the program.
+import vectors { vec2 }
+import ./paper { Paper, Spot, attribute, between, number_in, spot, spot_of }
+
+pub data Printout { worksheet: Text, illustrated_key: Text, plain_key: Text }
+
+pub data PrintedStep { working: Text, reason: Text }
+
+pub data PrintedPuzzle {
+  question: Text,
+  figure: Paper,
+  answer: Text,
+  givens: Text,
+  steps: List<PrintedStep>,
+  key_figure: Paper,
+}
+
+pub fn Printout.puzzles(self) -> List<PrintedPuzzle> {
+  questions = panels_on(@worksheet)
+  key_panels = panels_on(@illustrated_key)
+  var keys = @plain_key.split_text("\n\n").list()
+  recipe = (keys.pop() else panic("a key ends with its command")).trim()
+  expect @worksheet.contains(">{recipe}<") and @illustrated_key.contains(">{recipe}<")
+  expect keys.size == questions.size and key_panels.size == 2 * questions.size
+
+  List.filled_by(questions.size, at => {
+    number = at + 1
+    lines = keys[at].lines()
+    PrintedPuzzle {
+      question: after("{number} ", questions[at].words()),
+      figure: Paper(questions[at].figure),
+      answer: after("Puzzle {number}: ", lines[0]),
+      givens: lines[1],
+      steps: steps_in(lines[2..]),
+      key_figure: Paper(key_panels[2 * at].figure),
+    }
+  })
+}
+
+fn steps_in(lines: [Str]) -> List<PrintedStep> {
+  var steps = List<PrintedStep>()
+  for pair in lines.chunks(2) {
+    working = after("{steps.size + 1}. ", pair[0].trim())
+    steps.push(PrintedStep { working, reason: pair[1].trim() })
+  }
+
+  steps
+}
+
+fn after(prefix: Str, text: Str) -> Text {
+  expect text.first_bytes(prefix.size) == prefix
+  text[prefix.size..]
+}
+
+// One column of one row of a page. `depth` is how far down it reaches, before it's scaled.
+type Panel { origin: Spot, scale: F64, depth: F64 = 0.0, texts: List<Text> = [], figure: Text = "" }
+
+fn Panel.words(self) -> Text { @texts.join(" ") }
+
+fn Panel.far_corner(self) -> Spot { @origin + vec2(450.0, @depth) * @scale }
+
+// Returns the panels that have something in them. Each has to be on the page, and to the right of
+// or below all those before it.
+fn panels_on(page: Str) -> List<Panel> {
+  var panels = List<Panel>()
+  for group in outer_groups(page) {
+    panel = read_panel(group)
+    if panel.texts.is_empty() { continue }
+    room = spot_of(page, "width", "height") - panel.far_corner()
+    expect [panel.origin.x, panel.origin.y, room.x, room.y].all(margin => margin > 0.0)
+    for earlier in panels {
+      expect earlier.far_corner().y < panel.origin.y
+        or (earlier.origin.y == panel.origin.y and earlier.far_corner().x < panel.origin.x)
+    }
+
+    panels.push(panel)
+  }
+
+  panels
+}
+
+fn outer_groups(page: Str) -> List<Text> {
+  var groups = List<Text>(), nesting = 0
+  for element in page.lines() {
+    if element.starts_with("<g ") {
+      if nesting == 0 { groups.push("") }
+      nesting += 1
+    }
+
+    if nesting > 0 { groups[groups.size - 1] += "{element}\n" }
+    if element == "</g>" { nesting -= 1 }
+  }
+
+  expect nesting == 0
+  groups
+}
+
+// A panel has rows of text, and then perhaps a figure below them.
+fn read_panel(group: Str) -> Panel {
+  var panel = Panel {
+    origin: spot(between(group, "translate(", ")").replace(" ", ",")),
+    scale: number_in(between(group, "scale(", ")")),
+  }
+
+  (writing, picture) = group.cut_text("<g transform='translate(0 ")
+  for element in writing.lines().filter(element => element.starts_with("<text")) {
+    panel.texts.push(between(element, ">", "<"))
+    panel.depth = max(panel.depth, number_in(attribute(element, "y")))
+  }
+
+  if picture is some(figure) {
+    top = number_in(figure.cut(')').0)
+    expect top > panel.depth
+    panel.depth = top + 330.0
+    panel.figure = figure
+  }
+
+  panel
+}
