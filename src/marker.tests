@@ -36,14 +36,31 @@ fn mark_key(puzzle: PrintedPuzzle) -> List<Text> {
 
   var marker = Marker { sheet, question: puzzle.question, known: givens.map(given => given.1) }
   var cited = List<Text>()
-  for step in puzzle.steps {
+  for at, step in puzzle.steps {
+    expect step.working.starts_with("x = ") == (at == puzzle.steps.size - 1)
     cited += marker.mark_step(step.working.trim_prefix("x = "), step.reason)
   }
 
   answer = marker.known[marker.known.size - 1]
   expect sheet.labeled("target") == [("x", answer)]
   expect puzzle.answer == "x = {answer.degrees()}°"
+  expect sheet.arced("target") == [answer] and sheet.arced("given") == givens.map(given => given.1)
+  mark_illustrated_key(puzzle, marker.known[givens.size..])
   cited
+}
+
+// It says what the plain key says, beside the worksheet's own figure. The angle that each step
+// finds has an arc with that step's number, apart from x.
+fn mark_illustrated_key(puzzle: PrintedPuzzle, found: [Corner]) {
+  var words = puzzle.givens
+  for at, step in puzzle.steps { words += " {at + 1} {step.working} {step.reason}" }
+  expect puzzle.key_heading == puzzle.answer
+  expect puzzle.key_words == words
+  expect puzzle.key_figure.without_steps() == puzzle.figure
+
+  numbered = puzzle.key_figure.numbered()
+  expect numbered.size == found.size - 1 == puzzle.key_figure.arced("step").size
+  for at, corner in found[..found.size - 1] { expect numbered.has(("{at + 1}", corner)) }
 }
 
 fn Marker.mark_step(edit self, working: Str, reason: Str) -> List<Text> {

@@ -8,12 +8,19 @@ pub data Printout { worksheet: Text, illustrated_key: Text, plain_key: Text }
 pub data PrintedStep { working: Text, reason: Text }
 
 pub data PrintedPuzzle {
+  // From the worksheet.
   question: Text,
   figure: Paper,
+
+  // From the plain key.
   answer: Text,
   givens: Text,
   steps: List<PrintedStep>,
+
+  // From the illustrated key.
+  key_heading: Text,
   key_figure: Paper,
+  key_words: Text,
 }
 
 pub fn Printout.puzzles(self) -> List<PrintedPuzzle> {
@@ -33,7 +40,9 @@ pub fn Printout.puzzles(self) -> List<PrintedPuzzle> {
       answer: after("Puzzle {number}: ", lines[0]),
       givens: lines[1],
       steps: steps_in(lines[2..]),
+      key_heading: after("{number} ", key_panels[2 * at].words()),
       key_figure: Paper(key_panels[2 * at].figure),
+      key_words: key_panels[2 * at + 1].words(),
     }
   })
 }
@@ -105,8 +114,14 @@ fn read_panel(group: Str) -> Panel {
 
   (writing, picture) = group.cut_text("<g transform='translate(0 ")
   for element in writing.lines().filter(element => element.starts_with("<text")) {
-    panel.texts.push(between(element, ">", "<"))
-    panel.depth = max(panel.depth, number_in(attribute(element, "y")))
+    text = between(element, ">", "<")
+    panel.texts.push(text)
+
+    // A puzzle's or a step's number shares a row with the text after it.
+    if text.to_int() is not none { continue }
+    baseline = number_in(attribute(element, "y"))
+    expect baseline - number_in(attribute(element, "font-size")) >= panel.depth
+    panel.depth = baseline
   }
 
   if picture is some(figure) {

@@ -9,16 +9,20 @@ data Writing { text: Text, class: Text, center: Spot }
 // A measured angle. Its arms are whole headings, with the lower one first.
 pub data Corner { vertex: Spot, arms: List<Int> }
 
+data Arc { corner: Corner, radius: F64, class: Text }
+
 pub type Paper {
   edges: List<Line> = [],
   marks: List<Line> = [],
   wedges: List<Corner> = [],
+  arcs: List<Arc> = [],
   writings: List<Writing> = [],
 }
 
 pub fn Paper.new(svg: Str) -> Paper {
   var paper = Paper {}
-  for element in between(svg, "<g class='figure'", "</g>").lines() {
+  elements = svg.lines()
+  for element in elements {
     if element.starts_with("<line") {
       line = Line { start: spot_of(element, "x1", "y1"), end: spot_of(element, "x2", "y2") }
       if attribute(element, "class") == "edge" {
@@ -27,19 +31,44 @@ pub fn Paper.new(svg: Str) -> Paper {
         paper.marks.push(line)
       }
     } else if element.starts_with("<text") {
-      center = spot_of(element, "x", "y") - vec2(0.0, 5.0)
-      paper.writings.push(Writing {
-        text: between(element, ">", "<"),
-        class: attribute(element, "class"),
-        center,
-      })
+      // Text is placed by its baseline, and a step's number is in smaller type.
+      class = attribute(element, "class")
+      center = spot_of(element, "x", "y") - vec2(0.0, if class == "step" { 3.8 } else { 5.0 })
+      paper.writings.push(Writing { text: between(element, ">", "<"), class, center })
     } else if element.contains(" Z'") {
       words = attribute(element, "d").words().list()
       paper.wedges.push(measure(spot(words[1]), spot(words[9]), spot(words[7])))
     }
   }
 
+  for element in elements.filter(element => element.starts_with("<path class")) {
+    paper.arcs.push(paper.read_arc(element))
+  }
+
   paper
+}
+
+// SVG gives an arc by its ends, its radius and the way that it turns. The center that follows from
+// those has to be one of the figure's points.
+fn Paper.read_arc(self, element: Str) -> Arc {
+  ["M", from, "A", radii, "0", "0", sweep, to] =
+    attribute(element, "d").words().list() else panic("an arc is less than half a circle")
+  (start, end, radius) = (spot(from), spot(to), spot(radii).x)
+  half = (end - start) / 2
+  inward = vec2(half.y, -half.x).normalize_or_zero() * if sweep == "0" { 1.0 } else { -1.0 }
+  center = start + half + inward * (radius * radius - half.length_squared()).sqrt()
+  vertex = @point_nearest(center)
+  expect (vertex - center).length() < 0.5
+  Arc { corner: measure(start, vertex, end), radius, class: attribute(element, "class") }
+}
+
+// Returns what's left of a key's figure when the step numbers and their arcs are rubbed out.
+pub fn Paper.without_steps(self) -> Paper {
+  Paper {
+    ..self,
+    arcs: @arcs.filter(arc => arc.class != "step"),
+    writings: @writings.filter(writing => writing.class != "step"),
+  }
 }
 
 pub fn between(text: Str, open: Str, close: Str) -> Text {
@@ -91,8 +120,21 @@ fn Line.is_square_to(self, other: Line) -> Bool {
 pub fn Paper.point(self, letter: Str) -> Spot {
   center = @writings.first_where(writing => writing.text == letter)?.center
     else panic("the letter is shown")
-  ends = @edges.map(edge => edge.start) + @edges.map(edge => edge.end)
-  ends.min_by(end => (end - center).length()) else panic("there are edges")
+  @point_nearest(center)
+}
+
+fn Paper.point_nearest(self, at: Spot) -> Spot {
+  @points().min_by(point => (point - at).length()) else panic("there are edges")
+}
+
+fn Paper.points(self) -> List<Spot> {
+  var points = List<Spot>()
+  for edge in @edges {
+    points.push_unique(edge.start)
+    points.push_unique(edge.end)
+  }
+
+  points
 }
 
 // Returns a line such as "AB", which has to be drawn all the way.
@@ -137,6 +179,23 @@ pub fn Paper.labeled(self, class: Str) -> List<(Text, Corner)> {
       else panic("a label is in its angle")
     (copy label.text, copy nearest)
   })
+}
+
+pub fn Paper.arced(self, class: Str) -> List<Corner> {
+  @arcs.filter(arc => arc.class == class).map(arc => arc.corner)
+}
+
+// Returns each step number, with the angle whose arc it sits on. There has to be just one.
+pub fn Paper.numbered(self) -> List<(Text, Corner)> {
+  @writings.filter(writing => writing.class == "step").map(number => {
+    under = @arcs.filter(arc => arc.passes(number.center))
+    expect under.map(arc => arc.class) == ["step"]
+    (copy number.text, copy under[0].corner)
+  })
+}
+
+fn Arc.passes(self, at: Spot) -> Bool {
+  ((at - @corner.vertex).length() - @radius).abs() < 0.5 and @corner.surrounds(at)
 }
 
 // This goes by the size of Helvetica's characters, and tries each line at 500 places.
