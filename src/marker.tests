@@ -1,7 +1,7 @@
 // Marks a printed key against its printed worksheet, as a strict teacher would. Like paper.tests,
 // it shares no code with the program.
 import ./pages { PrintedPuzzle, Printout }
-import ./paper { Corner, Paper, between, heading }
+import ./paper { Corner, Paper, between, heading, opposite }
 
 // What the teacher asked for. The facts go by their names on the command line.
 pub data Request { facts: List<Text>, step_count: Int, puzzle_count: Int }
@@ -140,8 +140,6 @@ fn Marker.applies(self, facts: [Text], place: Str, found: Corner, sum: Str) -> B
     else => false
   }
 }
-
-fn opposite(degrees: Int) -> Int { (degrees + 180) % 360 }
 
 fn Marker.knows_beside(self, found: Corner, sizes: [Int]) -> Bool {
   sizes.all(

@@ -94,7 +94,9 @@ pub fn heading(from: Spot, to: Spot) -> Int {
   (degrees.round().to_int() else panic("it's finite")).floor_mod(360)
 }
 
-fn measure(one: Spot, vertex: Spot, other: Spot) -> Corner {
+pub fn opposite(degrees: Int) -> Int { (degrees + 180) % 360 }
+
+pub fn measure(one: Spot, vertex: Spot, other: Spot) -> Corner {
   Corner { vertex, arms: [heading(vertex, one), heading(vertex, other)].sorted() }
 }
 
@@ -123,11 +125,11 @@ pub fn Paper.point(self, letter: Str) -> Spot {
   @point_nearest(center)
 }
 
-fn Paper.point_nearest(self, at: Spot) -> Spot {
+pub fn Paper.point_nearest(self, at: Spot) -> Spot {
   @points().min_by(point => (point - at).length()) else panic("there are edges")
 }
 
-fn Paper.points(self) -> List<Spot> {
+pub fn Paper.points(self) -> List<Spot> {
   var points = List<Spot>()
   for edge in @edges {
     points.push_unique(edge.start)
@@ -137,14 +139,42 @@ fn Paper.points(self) -> List<Spot> {
   points
 }
 
+// Returns the heading of each edge that leaves a point, lowest first.
+pub fn Paper.arms(self, point: Spot) -> List<Int> {
+  var arms = List<Int>()
+  for edge in @edges {
+    if edge.start == point { arms.push(heading(point, edge.end)) }
+    if edge.end == point { arms.push(heading(point, edge.start)) }
+  }
+
+  arms.sorted()
+}
+
+// Whether a straight line is drawn all the way between two points.
+pub fn Paper.joins(self, start: Spot, end: Spot) -> Bool {
+  line = Line { start, end }
+  parts = @edges.filter(edge => line.passes(edge.start) and line.passes(edge.end))
+  var undrawn = (end - start).length()
+  for part in parts { undrawn -= (part.end - part.start).length() }
+  undrawn.abs() < 0.1
+}
+
 // Returns a line such as "AB", which has to be drawn all the way.
 fn Paper.line(self, name: Str) -> Line {
   line = Line { start: @point(name[..1]), end: @point(name[1..]) }
-  parts = @edges.filter(edge => line.passes(edge.start) and line.passes(edge.end))
-  var undrawn = (line.end - line.start).length()
-  for part in parts { undrawn -= (part.end - part.start).length() }
-  expect undrawn.abs() < 0.1
+  expect @joins(line.start, line.end)
   line
+}
+
+// Follows a line from a point for as far as it's drawn.
+fn Paper.end_toward(self, from: Spot, arm: Int) -> Spot {
+  for edge in @edges {
+    for (near, far) in [(edge.start, edge.end), (edge.end, edge.start)] {
+      if near == from and heading(near, far) == arm { return @end_toward(far, arm) }
+    }
+  }
+
+  from
 }
 
 pub fn Paper.is_on(self, at: Spot, line: Str) -> Bool { @line(line).passes(at) }
@@ -163,11 +193,24 @@ pub fn Paper.corners(self, polygon: Str) -> List<Corner> {
 pub fn Paper.ticks(self, side: Str) -> Int {
   line = @line(side)
   expect @edges.count(edge => line.passes(edge.start) and line.passes(edge.end)) == 1
-  @marks.count(mark => line.passes(mark.start.mix(mark.end, 0.5)) and mark.is_square_to(line))
+  @ticks_between(line.start, line.end)
 }
 
-pub fn Paper.arrows(self, name: Str) -> Int {
-  line = @line(name)
+// Ticks belong to a single edge, so a longer side has none.
+pub fn Paper.ticks_between(self, one: Spot, other: Spot) -> Int {
+  side = @edges.first_where(edge => [one, other].all(end => end == edge.start or end == edge.end))
+    else return 0
+  @marks.count(mark => side.passes(mark.start.mix(mark.end, 0.5)) and mark.is_square_to(side))
+}
+
+pub fn Paper.arrows(self, name: Str) -> Int { @arrows_on(@line(name)) }
+
+// Counts the arrows anywhere on the line that runs through a point in this direction.
+pub fn Paper.arrows_along(self, point: Spot, arm: Int) -> Int {
+  @arrows_on(Line { start: @end_toward(point, opposite(arm)), end: @end_toward(point, arm) })
+}
+
+fn Paper.arrows_on(self, line: Line) -> Int {
   @marks.count(mark => line.passes(mark.start) and not mark.is_square_to(line)) / 2
 }
 

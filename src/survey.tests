@@ -1,5 +1,13 @@
+import vectors { vec2 }
+import ./boards
+import ./chains { Chain }
+import ./drawings
 import ./facts { Fact, Syllabus }
+import ./paper { Corner, Paper }
+import ./pictures
+import ./puzzles { Puzzle }
 import ./samples
+import ./textbook { Link }
 
 fn facts_in(figure: Figure) -> List<Fact> {
   cited = relations_in(figure).flat_map(relation => relation.reason.facts())
@@ -36,6 +44,43 @@ test "grown figures show every fact" {
   var seen = Set<Fact>()
   for seed in 0..20 {
     seen.extend(facts_in(samples.overgrown(seed, Syllabus.everything())))
+  }
+
+  expect seen.size == Fact.all.size
+}
+
+// Links are the same whatever order their angles are in, and however often one is counted.
+fn descriptions(links: [Link]) -> Set<Text> {
+  Set.of(links.map(link => {
+    corners = link.corners.map(corner => "{corner.arms} at {corner.vertex.x},{corner.vertex.y}")
+    "{link.facts}: {Set.of(corners).keys().sorted().join(" and ")}"
+  }))
+}
+
+test "the survey finds just the relations that show on paper" {
+  var seen = Set<Text>()
+  for seed in 0..60 {
+    drawing = drawings.draw(samples.overgrown(seed, Syllabus.everything())) else continue
+    figure = drawing.figure
+    unlabeled = Puzzle { drawing, chain: Chain(Syllabus.everything(), []), labels: [] }
+    printed = Paper(pictures.picture(unlabeled, shows_steps: false).xml())
+
+    // On paper, y runs downward and so headings run clockwise.
+    spots = figure.positions.map(at => printed.point_nearest(vec2(at.x, F64(boards.height) - at.y)))
+    surveyed = descriptions(relations_in(figure).map(relation => Link {
+      facts: relation.reason.facts().map(fact => "{fact.name}"),
+      corners: relation.angles().map(angle => Corner {
+        vertex: spots[angle.vertex],
+        arms: [angle.from, angle.to].map(arm => (360 - arm) % 360).sorted(),
+      }),
+    }))
+
+    squares = figure.shapes.filter(shape => shape.kind is :square)
+    links = textbook.links_in(printed, squares.map(square => square.corners.map(at => spots[at])))
+    shown = descriptions(links)
+    expect shown.difference(surveyed).keys() == []
+    expect surveyed.difference(shown).keys() == []
+    for link in links { seen.extend(link.facts) }
   }
 
   expect seen.size == Fact.all.size
