@@ -1,7 +1,10 @@
 // Marks a printed key against its printed worksheet, as a strict teacher would. Like paper.tests,
 // it shares no code with the program.
+import ./inspector
 import ./pages { PrintedPuzzle, Printout }
 import ./paper { Corner, Paper, between, heading, opposite }
+import ./pupil { Pupil }
+import ./textbook { Link }
 
 // What the teacher asked for. The facts go by their names on the command line.
 pub data Request { facts: List<Text>, step_count: Int, puzzle_count: Int }
@@ -15,16 +18,38 @@ pub fn mark(printout: Printout, request: Request) -> ignorable List<Text> {
   for puzzle in puzzles {
     expect puzzle.steps.size == request.step_count
     expect puzzle.figure.is_readable() and puzzle.key_figure.is_readable()
-    cited += mark_key(puzzle)
+    inspector.inspect(puzzle, request.facts)
+
+    squares = puzzle.called("square").map(name => puzzle.figure.points_named(name))
+    links = textbook.links_in(puzzle.figure, squares)
+    cited += mark_key(puzzle, links)
+    mark_difficulty(puzzle.figure, Pupil(links, request.facts), request.step_count)
   }
 
   for fact in cited { expect request.facts.has(fact) }
   cited
 }
 
-type Marker { sheet: Paper, question: Text, known: List<Corner> }
+// There's no shorter way to x, and no given can be found from the others.
+fn mark_difficulty(figure: Paper, pupil: Pupil, step_count: Int) {
+  givens = figure.arced("given")
+  expect 1 <= givens.size <= 5
+  expect pupil.fewest_steps(figure.arced("target")[0], givens) == step_count
+  for given in givens {
+    expect pupil.fewest_steps(given, givens.filter(other => other != given)) is none
+  }
+}
 
-fn mark_key(puzzle: PrintedPuzzle) -> List<Text> {
+// `used` has the known angles that a step has gone on from.
+type Marker {
+  sheet: Paper,
+  question: Text,
+  links: List<Link>,
+  known: List<Corner>,
+  used: List<Corner> = [],
+}
+
+fn mark_key(puzzle: PrintedPuzzle, links: [Link]) -> List<Text> {
   sheet = puzzle.figure
   givens = sheet.labeled("given")
   for (text, corner) in givens { expect text == "{corner.degrees()}°" }
@@ -34,7 +59,13 @@ fn mark_key(puzzle: PrintedPuzzle) -> List<Text> {
     .map(given => (between(given, "= ", "°") + "°", sheet.angle(given[..3])))
   expect stated.size == givens.size and stated.all(given => givens.has(given))
 
-  var marker = Marker { sheet, question: puzzle.question, known: givens.map(given => given.1) }
+  var marker = Marker {
+    sheet,
+    question: puzzle.question,
+    links,
+    known: givens.map(given => given.1),
+  }
+
   var cited = List<Text>()
   for at, step in puzzle.steps {
     expect step.working.starts_with("x = ") == (at == puzzle.steps.size - 1)
@@ -42,6 +73,7 @@ fn mark_key(puzzle: PrintedPuzzle) -> List<Text> {
   }
 
   answer = marker.known[marker.known.size - 1]
+  expect marker.known.filter(corner => not marker.used.has(corner)) == [answer]
   expect sheet.labeled("target") == [("x", answer)]
   expect puzzle.answer == "x = {answer.degrees()}°"
   expect sheet.arced("target") == [answer] and sheet.arced("given") == givens.map(given => given.1)
@@ -73,6 +105,10 @@ fn Marker.mark_step(edit self, working: Str, reason: Str) -> List<Text> {
     keywords.filter(keyword => reason.contains(keyword.0)).map(keyword => keyword.1)
   place = if reason.has('(') { between(reason, "(", ")") } else { "" }
   expect @applies(facts, place, found, sides[1])
+
+  grounds = @links.filter(link => link.facts == facts and @completes(link.corners, found))
+  expect not grounds.is_empty()
+  for link in grounds { @used += link.corners.filter(corner => corner != found) }
   @known.push(found)
   facts
 }

@@ -23,6 +23,12 @@ pub data PrintedPuzzle {
   key_words: Text,
 }
 
+// Returns the names of all that the question calls a square, or a straight line.
+pub fn PrintedPuzzle.called(self, noun: Str) -> List<Text> {
+  sentence = @question.split('.').first_where(sentence => sentence.contains(noun)) else return []
+  sentence.words().filter(word => word == word.upper_ascii()).map(word => word.replace(",", ""))
+}
+
 pub fn Printout.puzzles(self) -> List<PrintedPuzzle> {
   questions = panels_on(@worksheet)
   key_panels = panels_on(@illustrated_key)

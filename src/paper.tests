@@ -3,7 +3,7 @@
 import vectors { Vec2, vec2 }
 
 pub type Spot = Vec2<F64>
-data Line { start: Spot, end: Spot }
+pub data Line { start: Spot, end: Spot }
 data Writing { text: Text, class: Text, center: Spot }
 
 // A measured angle. Its arms are whole headings, with the lower one first.
@@ -12,7 +12,7 @@ pub data Corner { vertex: Spot, arms: List<Int> }
 data Arc { corner: Corner, radius: F64, class: Text }
 
 pub type Paper {
-  edges: List<Line> = [],
+  pub readonly edges: List<Line> = [],
   marks: List<Line> = [],
   wedges: List<Corner> = [],
   arcs: List<Arc> = [],
@@ -102,6 +102,11 @@ pub fn measure(one: Spot, vertex: Spot, other: Spot) -> Corner {
 
 pub fn Corner.degrees(self) -> Int { min(@arms[1] - @arms[0], 360 - @arms[1] + @arms[0]) }
 
+// Whether a heading is one of the arms, or between them.
+pub fn Corner.spans(self, arm: Int) -> Bool {
+  @arms.sum(own => Corner { ..self, arms: [own, arm].sorted() }.degrees()) == @degrees()
+}
+
 fn Corner.surrounds(self, at: Spot) -> Bool {
   toward = (at.y - @vertex.y).atan2(at.x - @vertex.x)
   spread = @arms.map(arm => (toward - F64(arm).to_radians()).cos().acos().to_degrees())
@@ -118,11 +123,39 @@ fn Line.is_square_to(self, other: Line) -> Bool {
     < 0.01
 }
 
+fn Line.is_tick_on(self, side: Line) -> Bool {
+  side.passes(@start.mix(@end, 0.5)) and @is_square_to(side)
+}
+
+fn Line.is_barb_on(self, line: Line) -> Bool { line.passes(@start) and not @is_square_to(line) }
+
+// Whether the other line's ends are on opposite sides of this one.
+fn Line.separates(self, other: Line) -> Bool {
+  along = @end - @start
+  along.cross(other.start - @start) * along.cross(other.end - @start) < 0.0
+}
+
+// Whether two edges meet anywhere but at an end of both.
+pub fn Paper.has_loose_crossing(self) -> Bool {
+  @edges.any(edge => {
+    @points().count(point => edge.passes(point)) > 2
+      or @edges.any(other => edge.separates(other) and other.separates(edge))
+  })
+}
+
+pub fn Paper.letters(self) -> Text {
+  @writings.filter(writing => writing.class == "letter").map(writing => writing.text).join("")
+}
+
 // A letter names the nearest point.
 pub fn Paper.point(self, letter: Str) -> Spot {
   center = @writings.first_where(writing => writing.text == letter)?.center
     else panic("the letter is shown")
   @point_nearest(center)
+}
+
+pub fn Paper.points_named(self, letters: Str) -> List<Spot> {
+  List.filled_by(letters.size, i => @point(letters[i..i + 1]))
 }
 
 pub fn Paper.point_nearest(self, at: Spot) -> Spot {
@@ -200,7 +233,7 @@ pub fn Paper.ticks(self, side: Str) -> Int {
 pub fn Paper.ticks_between(self, one: Spot, other: Spot) -> Int {
   side = @edges.first_where(edge => [one, other].all(end => end == edge.start or end == edge.end))
     else return 0
-  @marks.count(mark => side.passes(mark.start.mix(mark.end, 0.5)) and mark.is_square_to(side))
+  @marks.count(mark => mark.is_tick_on(side))
 }
 
 pub fn Paper.arrows(self, name: Str) -> Int { @arrows_on(@line(name)) }
@@ -210,8 +243,28 @@ pub fn Paper.arrows_along(self, point: Spot, arm: Int) -> Int {
   @arrows_on(Line { start: @end_toward(point, opposite(arm)), end: @end_toward(point, arm) })
 }
 
-fn Paper.arrows_on(self, line: Line) -> Int {
-  @marks.count(mark => line.passes(mark.start) and not mark.is_square_to(line)) / 2
+fn Paper.arrows_on(self, line: Line) -> Int { @marks.count(mark => mark.is_barb_on(line)) / 2 }
+
+// A mark that's neither a tick nor half an arrow is one side of a right angle's box. It starts on
+// one arm, and runs the same way as the other.
+pub fn Paper.boxed_corners(self) -> List<Corner> {
+  var corners = List<Corner>()
+  for mark in @marks {
+    if @edges.any(edge => mark.is_tick_on(edge) or mark.is_barb_on(edge)) { continue }
+    vertex = @point_nearest(mark.start)
+    toward = [mark.start, vertex + mark.end - mark.start]
+    arms = @arms(vertex).filter(arm => {
+      toward.any(at => Line { start: vertex, end: @end_toward(vertex, arm) }.passes(at))
+    })
+
+    corners.push(Corner { vertex, arms })
+  }
+
+  corners
+}
+
+pub fn Paper.centers_of(self, class: Str) -> List<Spot> {
+  @writings.filter(writing => writing.class == class).map(writing => writing.center)
 }
 
 // Returns each label of this class, with the nearest shaded angle that it's in.

@@ -42,6 +42,7 @@ fn marked(seed: Int, syllabus: Syllabus, step_count: puzzles.StepCount) -> List<
 }
 
 test "printed keys of every length get full marks, and use every fact between them" {
+  set_time_limit(120s)
   var seen = Set<Text>()
   for seed in 0..90 {
     seen.extend(marked(seed, Syllabus.everything(), 2 + seed % 9))
