@@ -17,7 +17,7 @@ pub fn mark(printout: Printout, request: Request) -> ignorable List<Text> {
   var cited = List<Text>()
   for puzzle in puzzles {
     expect puzzle.steps.size == request.step_count
-    expect puzzle.figure.is_readable() and puzzle.key_figure.is_readable()
+    expect puzzle.figure.unreadable() == [] and puzzle.key_figure.unreadable() == []
     inspector.inspect(puzzle, request.facts)
 
     squares = puzzle.called("square").map(name => puzzle.figure.points_named(name))

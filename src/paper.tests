@@ -4,7 +4,7 @@ import vectors { Vec2, vec2 }
 
 pub type Spot = Vec2<F64>
 pub data Line { start: Spot, end: Spot }
-data Writing { text: Text, class: Text, center: Spot }
+data Writing { text: Text, class: Text, center: Spot, half_size: Spot }
 
 // A measured angle. Its arms are whole headings, with the lower one first.
 pub data Corner { vertex: Spot, arms: List<Int> }
@@ -22,7 +22,7 @@ pub type Paper {
 pub fn Paper.new(svg: Str) -> Paper {
   var paper = Paper {}
   elements = svg.lines()
-  for element in elements {
+  for i, element in elements {
     if element.starts_with("<line") {
       line = Line { start: spot_of(element, "x1", "y1"), end: spot_of(element, "x2", "y2") }
       if attribute(element, "class") == "edge" {
@@ -31,10 +31,7 @@ pub fn Paper.new(svg: Str) -> Paper {
         paper.marks.push(line)
       }
     } else if element.starts_with("<text") {
-      // Text is placed by its baseline, and a step's number is in smaller type.
-      class = attribute(element, "class")
-      center = spot_of(element, "x", "y") - vec2(0.0, if class == "step" { 3.8 } else { 5.0 })
-      paper.writings.push(Writing { text: between(element, ">", "<"), class, center })
+      paper.writings.push(read_writing(element, before: elements[i - 1], figure: svg))
     } else if element.contains(" Z'") {
       words = attribute(element, "d").words().list()
       paper.wedges.push(measure(spot(words[1]), spot(words[9]), spot(words[7])))
@@ -46,6 +43,32 @@ pub fn Paper.new(svg: Str) -> Paper {
   }
 
   paper
+}
+
+// Text is placed by its baseline. Its size here goes by Helvetica's characters, and by Times for x.
+// A step's number takes up all of the disc that's drawn just before it.
+fn read_writing(element: Str, before: Str, figure: Str) -> Writing {
+  (text, class) = (between(element, ">", "<"), attribute(element, "class"))
+  styled = if element.contains(" font-size=") { element } else { figure }
+  var ems = vec2(0.0, if text == "x" { 0.46 } else { 0.72 })
+  for character in text.chars { ems.x += width_in_ems(character) }
+
+  var half_size = ems * number_in(attribute(styled, "font-size")) / 2
+  center = spot_of(element, "x", "y") - vec2(0.0, half_size.y)
+  if class == "step" {
+    radius = number_in(attribute(before, "r"))
+    expect (spot_of(before, "cx", "cy") - center).length() < 0.1 and half_size.length() < radius
+    half_size = vec2(radius, radius)
+  }
+
+  Writing { text, class, center, half_size }
+}
+
+table width_in_ems(character: Char) -> F64 {
+  '°'       => 0.4
+  'x'       => 0.5
+  '0'..='9' => 0.556
+  else      => 0.833  // This is M, the widest of the letters that are used.
 }
 
 // SVG gives an arc by its ends, its radius and the way that it turns. The center that follows from
@@ -294,31 +317,35 @@ fn Arc.passes(self, at: Spot) -> Bool {
   ((at - @corner.vertex).length() - @radius).abs() < 0.5 and @corner.surrounds(at)
 }
 
-// This goes by the size of Helvetica's characters, and tries each line at 500 places.
-pub fn Paper.is_readable(self) -> Bool {
-  for i, writing in @writings {
-    half = writing.half_size()
-    if not is_within(writing.center - vec2(225.0, 165.0), vec2(225.0, 165.0) - half) {
-      return false
-    }
-
-    for other in @writings[..i] {
-      if is_within(other.center - writing.center, half + other.half_size()) { return false }
-    }
-
-    for line in @edges + @marks {
-      for part in 0..=500 {
-        if is_within(line.start.mix(line.end, F64(part) / 500.0) - writing.center, half) {
-          return false
-        }
-      }
-    }
-  }
-
-  true
+// Returns places along the arc, half a degree apart.
+fn Arc.spots(self) -> List<Spot> {
+  (low, high) = (@corner.arms[0], @corner.arms[1])
+  first = if high - low < 180 { low } else { high }
+  List.filled_by(2 * @corner.degrees() + 1, i => {
+    radians = (F64(first) + F64(i) / 2.0).to_radians()
+    @corner.vertex + vec2(radians.cos(), radians.sin()) * @radius
+  })
 }
 
-fn Writing.half_size(self) -> Spot { vec2(max(5.5, 3.9 * F64(@text.char_count())), 5.5) }
+fn Line.spots(self) -> List<Spot> { List.filled_by(501, i => @start.mix(@end, F64(i) / 500.0)) }
+
+// Returns each label that runs off the picture, or touches another label, a line or an arc. A
+// step's number is meant to sit on an arc.
+pub fn Paper.unreadable(self) -> List<Text> {
+  ink = (@edges + @marks).flat_map(line => line.spots())
+  var unreadable = List<Text>()
+  for writing in @writings {
+    (center, half) = (writing.center, writing.half_size)
+    arcs = @arcs.filter(arc => writing.class != "step" or not arc.passes(center))
+    is_readable = is_within(center - vec2(225.0, 165.0), vec2(225.0, 165.0) - half)
+      and @writings.count(other => is_within(other.center - center, half + other.half_size)) == 1
+      and not ink.any(at => is_within(at - center, half))
+      and not arcs.any(arc => arc.spots().any(at => is_within(at - center, half)))
+    if not is_readable { unreadable.push(writing.text) }
+  }
+
+  unreadable
+}
 
 fn is_within(offset: Spot, half: Spot) -> Bool {
   offset.x.abs() <= half.x and offset.y.abs() <= half.y
