@@ -148,7 +148,7 @@ fn Layout.add(edit self, take label: Label) -> Bool {
   if not @board.has_room(rect) { return false }
   if label.arc is some(arc) {
     // A step's number is on a disc that hides that part of its arc.
-    strokes = arc.strokes().filter(stroke => label.role is not :step or stroke.misses(rect))
+    strokes = if label.role is :step { arc.strokes_outside(rect) } else { arc.strokes() }
     if not strokes.all(stroke => stroke.misses(rect)) or not @board.draw(strokes) { return false }
   }
 
@@ -173,9 +173,34 @@ pub fn Label.rect(self) -> Rect {
 
 fn Arc.strokes(self) -> List<Stroke> {
   count = @angle.degrees().ceil_div(10)
-  List.filled_by(count, i => {
-    stroke_of(Segment { start: @at(F64(i) / F64(count)), end: @at(F64(i + 1) / F64(count)) })
-  })
+  List.filled_by(count, i => @piece(i, count))
+}
+
+// A stroke that's only partly hidden is cut up, so that the part that shows still counts. With this
+// many pieces, each is less than a pixel long.
+const pieces_per_stroke = 20
+
+fn Arc.strokes_outside(self, rect: Rect) -> List<Stroke> {
+  whole = @strokes()
+  var shown = List<Stroke>()
+  for i, stroke in whole {
+    if stroke.misses(rect) {
+      shown.push(stroke)
+      continue
+    }
+
+    for at in i * pieces_per_stroke..(i + 1) * pieces_per_stroke {
+      piece = @piece(at, whole.size * pieces_per_stroke)
+      if piece.misses(rect) { shown.push(piece) }
+    }
+  }
+
+  shown
+}
+
+// Returns one of `count` equal pieces of the arc.
+fn Arc.piece(self, at: Int, count: Int) -> Stroke {
+  stroke_of(Segment { start: @at(F64(at) / F64(count)), end: @at(F64(at + 1) / F64(count)) })
 }
 
 fn stroke_of(segment: Segment) -> Stroke {

@@ -50,3 +50,14 @@ test "a label that's nearer to another marked angle than to its own is stray" {
   expect has_stray_label([near, far])
   expect not has_stray_label([near, Label { ..far, center: vec2(54.0, 202.0) }])
 }
+
+test "no room is left on any part of a step's arc" {
+  drawing = drawings.draw(fork(each(20, 25, 40, 75, 130))) else panic("it fits")
+  var layout = Layout { figure: drawing.figure, board: Board() }
+  layout.number_step(drawing.figure.gaps(0)[0], 1)
+  arc = layout.labels[0].arc else panic("a step has an arc")
+  for part in 0..=100 {
+    at = arc.at(F64(part) / 100.0)
+    expect not layout.board.has_room(Rect { low: pixel_at(at - 1.0), high: pixel_at(at + 1.0) })
+  }
+}

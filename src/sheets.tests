@@ -59,3 +59,7 @@ test "a printed key gets full marks with any class's facts" (seed: Int, more: [F
 test "a class that only knows the triangle's sum gets triangles that share a corner" {
   expect marked(each(0..5), Syllabus { facts: [:triangle] }, 2) == ["triangle", "triangle"]
 }
+
+test "a step's number keeps clear of an arc where it comes out from under another number" {
+  _ = marked(6888, Syllabus.everything(), 5)
+}
