@@ -3,7 +3,7 @@ import cli
 import io
 import random
 import ./facts { Syllabus }
-import ./puzzles { Puzzle, StepCount }
+import ./puzzles { Likeness, Puzzle, StepCount }
 import ./sheets { Batch }
 
 type PuzzleCount = Int where it >= 1
@@ -32,14 +32,18 @@ Options is cli.Cli {
   print as "-p --print"
 }
 
-data NoPuzzle {}
+// The search gave up after it had made this many puzzles.
+data NoPuzzle { made: Size }
 
 fn make_batch(options: Options, seed: Seed) -> Batch {
   syllabus = options.facts else Syllabus.everything()
-  var made = List<Puzzle>()
+  var made = List<Puzzle>(), taken = Set<Likeness>()
   for number in 0..options.count {
     var rng = random.stream(seed, number)
-    made.push(puzzles.make(syllabus, options.steps, edit rng) else fail NoPuzzle {})
+    puzzle = puzzles.make(syllabus, options.steps, edit rng, taken)
+      else fail NoPuzzle { made: made.size }
+    taken.add(puzzle.likeness())
+    made.push(puzzle)
   }
 
   recipe = "chase --seed {seed} --steps {options.steps} --count {options.count} --facts {syllabus}"
@@ -72,6 +76,10 @@ fn main() -> u8 {
   options = cli.read<Options>("chase") catch e { return cli.report(e) }
   run(options) catch e {
     return match e {
+      NoPuzzle(search) if search.made > 0 => io.report(
+        1,
+        "chase: found only {search.made} of {options.count} different puzzles. Try a smaller --count or more facts.",
+      )
       NoPuzzle(_) => io.report(
         1,
         "chase: found no readable puzzle of {options.steps} steps with those facts. Try fewer steps or more facts.",

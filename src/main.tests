@@ -31,6 +31,35 @@ test "a sheet of any size has the facts and the steps that were asked for" with 
   })
 }
 
+// The best puzzle with these facts is a square and its diagonal. It once came third and fourth.
+test "no puzzle comes twice, even when the facts favor one" with scenarios {
+  with_tool(() => {
+    printout = saved(1, "--facts square,triangle --steps 2 --count 12")
+    marker.mark(printout, Request {
+      facts: ["square", "triangle"],
+      step_count: 2,
+      puzzle_count: 12,
+    })
+  })
+}
+
+test "a larger --count only adds puzzles" with scenarios {
+  options = each("--steps 3", "--facts square,triangle --steps 2")
+  with_tool(() => {
+    longest = saved(1, "{options} --count 7").puzzles()
+    for count in [1, 4, 6] {
+      expect saved(1, "{options} --count {count}").puzzles() == longest[..count]
+    }
+  })
+}
+
+test "the next seed has none of this one's puzzles" with scenarios {
+  with_tool(() => {
+    earlier = saved(1, "--count 3").puzzles()
+    expect saved(2, "--count 3").puzzles().count(puzzle => earlier.has(puzzle)) == 0
+  })
+}
+
 test "--list-facts names each fact" with scenarios {
   with_tool(() => {
     listed = run_command("--list-facts").stdout

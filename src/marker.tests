@@ -13,6 +13,7 @@ pub data Request { facts: List<Text>, step_count: Int, puzzle_count: Int }
 pub fn mark(printout: Printout, request: Request) -> ignorable List<Text> {
   puzzles = printout.puzzles()
   expect puzzles.size == request.puzzle_count
+  expect Set.of(puzzles.map(puzzle => measurements(puzzle.figure))).size == puzzles.size
 
   var cited = List<Text>()
   for puzzle in puzzles {
@@ -28,6 +29,13 @@ pub fn mark(printout: Printout, request: Request) -> ignorable List<Text> {
 
   for fact in cited { expect request.facts.has(fact) }
   cited
+}
+
+// These are the same for two puzzles that differ only in their lettering, size or position.
+fn measurements(figure: Paper) -> List<List<Int>> {
+  [textbook.all_corners(figure), figure.arced("given"), figure.arced("target")].map(
+    corners => corners.map(corner => corner.degrees()).sorted()
+  )
 }
 
 // There's no shorter way to x, and no given can be found from the others.

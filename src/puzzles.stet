@@ -15,6 +15,20 @@ pub type StepCount = Int where it >= 2
 
 pub data Puzzle { drawing: Drawing, chain: Chain, labels: List<Label> }
 
+// The sizes of a puzzle's angles, in order. They stay the same if it's turned, flipped or lettered
+// another way, so two puzzles with the same likeness count as one.
+pub data Likeness { gaps: List<Int>, givens: List<Int>, answer: Int }
+
+pub fn Puzzle.likeness(self) -> Likeness { likeness_of(@chain, @drawing.figure) }
+
+fn likeness_of(chain: Chain, figure: Figure) -> Likeness {
+  var gaps = List<Angle>()
+  for point in 0..figure.positions.size { gaps += figure.gaps(point) }
+  Likeness { gaps: sizes(gaps), givens: sizes(chain.givens), answer: chain.target().degrees() }
+}
+
+fn sizes(angles: [Angle]) -> List<Int> { angles.map(angle => angle.degrees()).sorted() }
+
 // Comparing more figures leaves fewer idle lines, but makes the puzzles more alike.
 const figures_to_compare = 30
 const figures_before_giving_up = 10_000
@@ -22,14 +36,20 @@ const max_pieces = 8
 const draws_of_givens = 6
 
 // Returns none if no figure had such a puzzle, as when there are too few facts for so many steps.
-pub fn make(syllabus: Syllabus, step_count: StepCount, edit rng: Rng) -> Puzzle? {
+// `taken` has the likenesses of the puzzles that are on the sheet already.
+pub fn make(
+  syllabus: Syllabus,
+  step_count: StepCount,
+  edit rng: Rng,
+  taken: Set<Likeness> = Set(),
+) -> Puzzle? {
   claim if result is some(puzzle) {
     every step in puzzle.chain.steps {
       every fact in step.relation.reason.facts() { syllabus.facts.has(fact) }
     }
   }
 
-  var search = Search { syllabus, step_count }
+  var search = Search { syllabus, step_count, taken }
   for tried in 0..figures_before_giving_up {
     if tried >= figures_to_compare and search.best is not none { break }
     search.try_new_figure(edit rng)
@@ -38,7 +58,12 @@ pub fn make(syllabus: Syllabus, step_count: StepCount, edit rng: Rng) -> Puzzle?
   search.best
 }
 
-type Search { syllabus: Syllabus, step_count: StepCount, best: Puzzle? = none }
+type Search {
+  syllabus: Syllabus,
+  step_count: StepCount,
+  taken: read Set<Likeness>,
+  best: Puzzle? = none,
+}
   claim if @best is some(puzzle) { puzzle.chain.syllabus == @syllabus }
 
 // Looks for a puzzle after each piece that's added.
@@ -64,6 +89,7 @@ fn Search.try_givens(edit self, drawing: Drawing, edit rng: Rng) {
         continue
       }
 
+      if @taken.has(likeness_of(chain, figure)) { continue }
       placed = labels.arrange(drawing, chain) catch labels.Crowded {} { continue }
       if not solver.has_shortcut(chain) { @best = Puzzle { drawing, chain, labels: placed } }
     }

@@ -38,3 +38,8 @@ test "$(grep -c '^10\. x = ' out)" = 6
 most=9223372036854775807
 expect_exit 1 "$PROGRAM" --seed $most --steps $most --count $most
 expect_text err 'Try fewer steps or more facts'
+
+# Such puzzles are rare, and this seed runs out of them partway.
+expect_exit 1 "$PROGRAM" --seed 39 --facts triangle --steps 3 --count 3 --out short
+expect_text err 'found only 2 of 3 different puzzles'
+test ! -e short
