@@ -146,6 +146,14 @@ pub fn Figure.is_covered(self, position: Position) -> Bool {
 
 // Returns the edges at a point, each leading away from it, in counterclockwise order.
 pub fn Figure.rays(self, point: Point) -> List<Edge> {
+  claim every later, ray in result {
+    every earlier in 0..later { result[earlier].direction <= ray.direction }
+  }
+
+  claim every edge in @edges {
+    (edge.from != point or result.has(edge)) and (edge.to != point or result.has(edge.reversed()))
+  }
+
   var rays = List<Edge>()
   for edge in @edges {
     if edge.from == point { rays.push(edge) }
@@ -168,11 +176,21 @@ pub fn Figure.ray(self, point: Point, direction: Direction) -> Edge? {
 
 // Returns the angles between neighboring rays at a point. The end of a line has none.
 pub fn Figure.gaps(self, vertex: Point) -> List<Angle> {
+  claim every gap in result { @leaves_whole(gap) }
+
   rays = @rays(vertex)
   if rays.size < 2 { return [] }
   List.filled_by(rays.size, i => {
     Angle { vertex, from: rays[i].direction, to: rays[(i + 1) % rays.size].direction }
   })
+}
+
+// Whether no edge at the angle's vertex runs between its arms.
+pub spec fn Figure.leaves_whole(self, angle: Angle) -> Bool {
+  every edge in @edges {
+    not (edge.from == angle.vertex and angle.contains(edge.direction))
+      and not (edge.to == angle.vertex and angle.contains(turn(edge.direction, 180)))
+  }
 }
 
 // Returns the points that name an angle: its vertex, between the nearest point on each arm.

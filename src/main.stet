@@ -36,6 +36,20 @@ Options is cli.Cli {
 data NoPuzzle { made: Size }
 
 fn make_batch(options: Options, seed: Seed) -> Batch {
+  spec asked = options.facts else Syllabus.everything()
+  claim if succeeds { result.puzzles.size == options.count }
+  claim if succeeds {
+    every puzzle in result.puzzles {
+      puzzles.is_as_asked(puzzle, asked, options.steps) and puzzles.is_fair(puzzle)
+    }
+  }
+
+  claim if succeeds {
+    every at, puzzle in result.puzzles {
+      every earlier in result.puzzles[..at] { earlier.likeness() != puzzle.likeness() }
+    }
+  }
+
   syllabus = options.facts else Syllabus.everything()
   var made = List<Puzzle>(), taken = Set<Likeness>()
   for number in 0..options.count {

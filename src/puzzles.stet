@@ -15,6 +15,26 @@ pub type StepCount = Int where it >= 2
 
 pub data Puzzle { drawing: Drawing, chain: Chain, labels: List<Label> }
 
+pub spec fn is_as_asked(puzzle: Puzzle, syllabus: Syllabus, step_count: Int) -> Bool {
+  puzzle.chain.steps.size == step_count and every step in puzzle.chain.steps {
+    every fact in step.relation.reason.facts() { syllabus.facts.has(fact) }
+  }
+}
+
+// It has one to five givens, and neither they nor x can be guessed or misread.
+pub spec fn is_fair(puzzle: Puzzle) -> Bool {
+  (chain, figure) = (puzzle.chain, puzzle.drawing.figure)
+  last = chain.steps.last() else return false
+  1 <= chain.givens.size <= 5
+    and is_plain(last.angle, figure)
+    and every given in chain.givens { is_plain(given, figure) }
+}
+
+// It isn't a right angle, and no edge at its vertex runs between its arms.
+spec fn is_plain(angle: Angle, figure: Figure) -> Bool {
+  angle.degrees() != 90 and figure.leaves_whole(angle)
+}
+
 // The sizes of a puzzle's angles, in order. They stay the same if it's turned, flipped or lettered
 // another way, so two puzzles with the same likeness count as one.
 pub data Likeness { gaps: List<Int>, givens: List<Int>, answer: Int }
@@ -43,11 +63,9 @@ pub fn make(
   edit rng: Rng,
   taken: Set<Likeness> = Set(),
 ) -> Puzzle? {
-  claim if result is some(puzzle) {
-    every step in puzzle.chain.steps {
-      every fact in step.relation.reason.facts() { syllabus.facts.has(fact) }
-    }
-  }
+  claim if result is some(puzzle) { is_as_asked(puzzle, syllabus, step_count) }
+  claim if result is some(puzzle) { is_fair(puzzle) }
+  claim if result is some(puzzle) { not taken.has(puzzle.likeness()) }
 
   var search = Search { syllabus, step_count, taken }
   for tried in 0..figures_before_giving_up {
@@ -64,7 +82,11 @@ type Search {
   taken: read Set<Likeness>,
   best: Puzzle? = none,
 }
-  claim if @best is some(puzzle) { puzzle.chain.syllabus == @syllabus }
+  claim if @best is some(puzzle) {
+    puzzle.chain.syllabus == @syllabus and puzzle.chain.steps.size == @step_count
+  }
+  claim if @best is some(puzzle) { is_fair(puzzle) }
+  claim if @best is some(puzzle) { not @taken.has(puzzle.likeness()) }
 
 // Looks for a puzzle after each piece that's added.
 fn Search.try_new_figure(edit self, edit rng: Rng) {
@@ -99,11 +121,15 @@ fn Search.try_givens(edit self, drawing: Drawing, edit rng: Rng) {
 // A label would be unclear in an angle that has a line through it, and a right angle can be
 // guessed.
 fn can_be_marked(angle: Angle, figure: Figure) -> Bool {
+  claim if result { is_plain(angle, figure) }
+
   angle.degrees() != 90 and figure.gaps(angle.vertex).has(angle)
 }
 
 // Chooses up to `count` angles, none of which can be found from the others.
 fn choose_givens(solver: Solver, candidates: [Angle], count: Size, edit rng: Rng) -> List<Angle> {
+  claim result.size <= count and every given in result { candidates.has(given) }
+
   drawn = rng.sample(candidates, count)
   var givens = drawn
   for angle in drawn {

@@ -75,13 +75,21 @@ pub fn Solver.can_find(self, angle: Angle, givens: [Angle]) -> Bool {
 // Returns a chain to each angle that seems to take this many steps. Each has only the givens that
 // it uses. A few may have a shortcut, which is slower to look for.
 pub fn Solver.chains(self, givens: [Angle], step_count: Int) -> List<Chain> {
-  claim every chain in result { chain.syllabus == @syllabus }
+  claim every chain in result {
+    chain.syllabus == @syllabus and chain.steps.size == step_count
+  }
+
+  claim every chain in result {
+    chain.givens.size <= givens.size and every given in chain.givens { givens.has(given) }
+  }
 
   routes = @routes(givens)
   var chains = List<Chain>()
   for route in routes {
     if route is some(target) and target.found.count() == step_count {
-      chains.push(@chain(target, routes, givens))
+      chain = @chain(target, routes, givens)
+      if chain.steps.size != step_count { panic("each angle that's found takes one step") }
+      chains.push(chain)
     }
   }
 
