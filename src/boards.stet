@@ -23,6 +23,7 @@ pub fn Board.new() -> Board { Board {} }
 
 // Reserves room for a label, unless some of it is taken.
 pub fn Board.place(edit self, label: Rect) -> Bool {
+  claim result == (old self).has_room(label)
   claim @labels == if result { old @labels + [label] } else { old @labels }
   claim @strokes == old @strokes
 
@@ -39,6 +40,10 @@ pub fn Board.has_room(self, label: Rect) -> Bool {
 
 // Draws all of the strokes, or none of them if one would touch a label.
 pub fn Board.draw(edit self, strokes: [Stroke]) -> Bool {
+  claim result == every label in @labels {
+    every stroke in strokes { stroke.misses(label) }
+  }
+
   claim @strokes == if result { old @strokes + strokes } else { old @strokes }
   claim @labels == old @labels
 
@@ -47,11 +52,11 @@ pub fn Board.draw(edit self, strokes: [Stroke]) -> Bool {
   true
 }
 
-fn Rect.is_on_picture(self) -> Bool {
+pub fn Rect.is_on_picture(self) -> Bool {
   @low.x >= 0 and @low.y >= 0 and @high.x <= width and @high.y <= height
 }
 
-fn Rect.is_apart_from(self, other: Rect) -> Bool {
+pub fn Rect.is_apart_from(self, other: Rect) -> Bool {
   @high.x < other.low.x or other.high.x < @low.x or @high.y < other.low.y or other.high.y < @low.y
 }
 
@@ -77,6 +82,11 @@ fn Stroke.side_of(self, x: Coordinate, y: Coordinate) -> Int {
 // Whether the rectangle has the point (x / scale, y / scale).
 spec fn covers(rect: Rect, x: Int, y: Int, scale: Int) -> Bool {
   rect.low.x * scale <= x <= rect.high.x * scale and rect.low.y * scale <= y <= rect.high.y * scale
+}
+
+pub proof fn no_label_runs_off_the_picture(board: Board, label: Rect, x: Int, y: Int) {
+  require board.labels.has(label) and covers(label, x, y, 1)
+  claim 0 <= x <= width and 0 <= y <= height
 }
 
 pub proof fn no_point_is_under_two_labels(board: Board, first: Size, second: Size, x: Int, y: Int) {

@@ -27,8 +27,21 @@ fn ray_in(angle: Angle, fraction: F64) -> Position {
   plane.unit(F64(angle.from) + F64(angle.degrees()) * fraction)
 }
 
+// Each label's room is on the picture, and clear of the other labels' and of every edge and mark.
+pub spec fn are_readable(labels: [Label], drawing: Drawing) -> Bool {
+  figure = drawing.figure
+  every at, label in labels {
+    label.rect().is_on_picture()
+      and (every other in labels[..at] { label.rect().is_apart_from(other.rect()) })
+      and (every edge in figure.edges { stroke_of(figure.segment(edge)).misses(label.rect()) })
+      and (every mark in drawing.marks { stroke_of(mark).misses(label.rect()) })
+  }
+}
+
 // The labels with the least freedom choose first.
 pub fn arrange(drawing: Drawing, chain: Chain) -> List<Label> {
+  claim if succeeds { are_readable(result, drawing) }
+
   figure = drawing.figure
   if figure.positions.size > letters.size { fail Crowded {} }
   var layout = Layout { figure, board: Board() }
@@ -56,6 +69,9 @@ fn has_stray_label(labels: [Label]) -> Bool {
 }
 
 type Layout { figure: read Figure, board: Board, labels: List<Label> = [] }
+  // Every label has its room on the board.
+  claim @board.labels.size == @labels.size
+  claim every at, label in @labels { @board.labels[at] == label.rect() }
 
 // Puts the label just outside its arc. In a narrow angle, both move outward until there's room.
 fn Layout.label_angle(edit self, angle: Angle, role: Role, text: Str) {

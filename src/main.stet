@@ -40,7 +40,9 @@ fn make_batch(options: Options, seed: Seed) -> Batch {
   claim if succeeds { result.puzzles.size == options.count }
   claim if succeeds {
     every puzzle in result.puzzles {
-      puzzles.is_as_asked(puzzle, asked, options.steps) and puzzles.is_fair(puzzle)
+      puzzles.is_as_asked(puzzle, asked, options.steps)
+        and puzzles.is_fair(puzzle)
+        and puzzles.is_readable(puzzle)
     }
   }
 

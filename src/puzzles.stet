@@ -35,6 +35,10 @@ spec fn is_plain(angle: Angle, figure: Figure) -> Bool {
   angle.degrees() != 90 and figure.leaves_whole(angle)
 }
 
+pub spec fn is_readable(puzzle: Puzzle) -> Bool {
+  labels.are_readable(puzzle.labels, puzzle.drawing)
+}
+
 // The sizes of a puzzle's angles, in order. They stay the same if it's turned, flipped or lettered
 // another way, so two puzzles with the same likeness count as one.
 pub data Likeness { gaps: List<Int>, givens: List<Int>, answer: Int }
@@ -65,6 +69,7 @@ pub fn make(
 ) -> Puzzle? {
   claim if result is some(puzzle) { is_as_asked(puzzle, syllabus, step_count) }
   claim if result is some(puzzle) { is_fair(puzzle) }
+  claim if result is some(puzzle) { is_readable(puzzle) }
   claim if result is some(puzzle) { not taken.has(puzzle.likeness()) }
 
   var search = Search { syllabus, step_count, taken }
@@ -86,6 +91,7 @@ type Search {
     puzzle.chain.syllabus == @syllabus and puzzle.chain.steps.size == @step_count
   }
   claim if @best is some(puzzle) { is_fair(puzzle) }
+  claim if @best is some(puzzle) { is_readable(puzzle) }
   claim if @best is some(puzzle) { not @taken.has(puzzle.likeness()) }
 
 // Looks for a puzzle after each piece that's added.
