@@ -1,3 +1,4 @@
+import ./facts { Fact }
 import ./samples
 
 test "every edge is drawn in its direction, and every tick is true" (seed: Int) {
@@ -16,6 +17,16 @@ test "a class gets no squares, ticks or arrows that it has no fact about" (seed:
   figure = samples.overgrown(seed, Syllabus { facts: [:line, :triangle] })
   expect figure.shapes.all(shape => shape.kind is :scalene)
   expect figure.edges.all(edge => edge.ticks == 0 and not edge.has_arrows)
+}
+
+test "each fact brings just the squares, ticks or arrows that it's about" {
+  fact = each(Fact.all)
+  made = List.filled_by(10, seed => samples.overgrown(seed, Syllabus { facts: [fact] }))
+  edges = made.flat_map(figure => figure.edges)
+  shapes = made.flat_map(figure => figure.shapes)
+  expect shapes.any(shape => shape.kind is :square) == (fact is :square)
+  expect edges.any(edge => edge.ticks > 0) == (fact is :square | :equilateral | :isosceles)
+  expect edges.any(edge => edge.has_arrows) == (fact is :alternate | :corresponding | :cointerior)
 }
 
 test "every kind of piece can be attached" {

@@ -2,6 +2,7 @@
 import server/scenarios { CommandResult, read_file, run_command, write_file }
 import ./marker { Request }
 import ./pages { Printout }
+import ./paper { Line }
 
 fn with_tool(scene: fn()) { scenarios.run(main, autostart: false, scene) }
 
@@ -43,6 +44,16 @@ test "no puzzle comes twice, even when the facts favor one" with scenarios {
   })
 }
 
+// Puzzles that shared a random stream would differ, but would be set on the same few figures.
+test "the usual sheet has six different figures" with scenarios {
+  seed = each(1, 2, 3)
+  with_tool(() => {
+    var outlines = List<List<Line>>()
+    for puzzle in saved(seed, "").puzzles() { outlines.push_unique(puzzle.figure.edges) }
+    expect outlines.size == 6
+  })
+}
+
 test "a larger --count only adds puzzles" with scenarios {
   options = each("--steps 3", "--facts square,triangle --steps 2")
   with_tool(() => {
@@ -62,9 +73,22 @@ test "the next seed has none of this one's puzzles" with scenarios {
 
 test "--list-facts names each fact" with scenarios {
   with_tool(() => {
-    listed = run_command("--list-facts").stdout
-    expect listed.lines().size == 13
-    expect listed.starts_with("line           Angles on a straight line add up to 180°.\n")
+    expect run_command("--list-facts").stdout == """
+      line           Angles on a straight line add up to 180°.
+      point          Angles around a point add up to 360°.
+      vertical       Vertically opposite angles are equal.
+      adjacent       Adjacent angles add up to the angle that they form.
+      triangle       Angles in a triangle add up to 180°.
+      exterior       An exterior angle of a triangle is the sum of the two opposite interior angles.
+      isosceles      Base angles of an isosceles triangle are equal.
+      equilateral    Each angle of an equilateral triangle is 60°.
+      square         Each angle of a square is 90°.
+      quadrilateral  Angles in a quadrilateral add up to 360°.
+      alternate      Alternate angles on parallel lines are equal.
+      corresponding  Corresponding angles on parallel lines are equal.
+      cointerior     Co-interior angles on parallel lines add up to 180°.
+
+      """
   })
 }
 

@@ -1,7 +1,7 @@
 // Reads whole printed pages, and gathers what they show under each puzzle's number. It shares no
 // code with the program.
 import vectors { vec2 }
-import ./paper { Paper, Spot, attribute, between, number_in, spot, spot_of }
+import ./paper { Paper, Spot, attribute, between, number_in, spot, spot_of, width_in_ems }
 
 pub data Printout { worksheet: Text, illustrated_key: Text, plain_key: Text }
 
@@ -119,14 +119,22 @@ fn read_panel(group: Str) -> Panel {
   }
 
   (writing, picture) = group.cut_text("<g transform='translate(0 ")
+  var number_baseline: F64? = none
   for element in writing.lines().filter(element => element.starts_with("<text")) {
     text = between(element, ">", "<")
+    baseline = number_in(attribute(element, "y"))
     panel.texts.push(text)
+    if text.to_int() is not none {
+      number_baseline = baseline
+      continue
+    }
 
     // A puzzle's or a step's number shares a row with the text after it.
-    if text.to_int() is not none { continue }
-    baseline = number_in(attribute(element, "y"))
-    expect baseline - number_in(attribute(element, "font-size")) >= panel.depth
+    if number_baseline.take() is some(beside) { expect (beside - baseline).abs() < 2.0 }
+
+    font_size = number_in(attribute(element, "font-size"))
+    expect number_in(attribute(element, "x")) + font_size * width_in_ems(text) <= 450.0
+    expect baseline - font_size >= panel.depth
     panel.depth = baseline
   }
 

@@ -50,8 +50,8 @@ pub fn Paper.new(svg: Str) -> Paper {
 fn read_writing(element: Str, before: Str, figure: Str) -> Writing {
   (text, class) = (between(element, ">", "<"), attribute(element, "class"))
   styled = if element.contains(" font-size=") { element } else { figure }
-  var ems = vec2(0.0, if text == "x" { 0.46 } else { 0.72 })
-  for character in text.chars { ems.x += width_in_ems(character) }
+  widest = if class == "letter" { "M" } else { text[..] }
+  ems = vec2(width_in_ems(widest), if text == "x" { 0.46 } else { 0.72 })
 
   var half_size = ems * number_in(attribute(styled, "font-size")) / 2
   center = spot_of(element, "x", "y") - vec2(0.0, half_size.y)
@@ -64,11 +64,21 @@ fn read_writing(element: Str, before: Str, figure: Str) -> Writing {
   Writing { text, class, center, half_size }
 }
 
-table width_in_ems(character: Char) -> F64 {
-  '°'       => 0.4
-  'x'       => 0.5
-  '0'..='9' => 0.556
-  else      => 0.833  // This is M, the widest of the letters that are used.
+pub fn width_in_ems(text: Str) -> F64 {
+  F64(text.char_list().sum(character => thousandths_wide(character))) / 1000.0
+}
+
+table thousandths_wide(character: Char) -> Int {
+  'i' or 'j' or 'l'                     => 222
+  'f' or 't' or ' ' or '.' or ','       => 278
+  'r' or '(' or ')' or '-'              => 333
+  '°'                                   => 400
+  'c' or 'k' or 's' or 'v' or 'x'..='z' => 500
+  'm' or 'M' or 'Q'                     => 833
+  'w' or 'A'..='Z'                      => 722
+  'a'..='z' or '0'..='9'                => 556
+  '=' or '+' or '−' or '÷'              => 584
+  else                                  => 900
 }
 
 // SVG gives an arc by its ends, its radius and the way that it turns. The center that follows from
