@@ -25,8 +25,8 @@
 - A figure may have a line or a mark that its key doesn't need. It has no squares, ticks or arrows
   unless a permitted fact is about them.
 - A ticked side has no other point along it, and lines meet only at lettered points. No bend is
-  within 10° of straight. The question names each square that was attached, and each line through
-  three points or more.
+  less than 10° from straight. The question names each square that was attached, and each line
+  through three points or more.
 - A puzzle has one to five givens. The key uses them all, and the permitted facts find none of them
   from the others. Neither x nor a given is a right angle, or has a line through it.
 - A figure is also crowded if an angle's label is nearer to another marked corner than to its own,

@@ -34,21 +34,38 @@ search gives up, which can take some seconds, the command says so, saves nothing
 exits with 2 for a wrong option, and with 3 if it can't write.
 
 ## How sure it is
+The proofs are about the puzzles that the command has made, before it prints them. They take each
+line's direction as it's recorded, and don't promise that the search finds anything.
+
 **Proved:**
+- A sheet has as many puzzles as you asked for, each with one to five givens.
+- No two of them have the same likeness, which lists the sizes of a puzzle's angles. That this tells
+  a copy from a new puzzle is only tested.
+- Neither x nor a given is a right angle, or has a line from its corner running through it.
+- No other whole number for x agrees with the givens and with the sums in the key.
+- To the nearest pixel, the room that's reserved for a label is on the picture, and touches no other
+  label's room and none of the figure's lines, ticks, arrows or right-angle marks. That no label is
+  missing, that the text fits its room, and that it clears the arcs, is only tested.
+
+**Checked on every run.** The solver only proposes a key. It's proved that none gets past these
+checks, and the command stops if one fails:
 - Every fact that a step cites is one that you permitted.
 - Each step's sum is true of the figure's whole-degree angles, and uses only the givens and earlier
-  steps. The solver only proposes steps: a proved check of this rule and the one above runs on each.
-- No other whole number for x agrees with the givens and with the sums in the key.
-- The room that's reserved for a label is on the picture, and touches no other label's room and no
-  line that was recorded as drawn. That every line is recorded, and that the text fits its room, is
-  only tested.
+  steps.
+- The key has as many steps as you asked for.
 
-**Only tested:**
-- That the drawing shows those angles, that each reason suits its sum, that the printed working is
-  right, and that the equal sides and parallel lines that it relies on are marked. A marker that
-  shares no code with the program reads the SVG and the key, and measures them.
-- That x takes just the number of steps that you asked for. Each puzzle is searched for a shorter
-  way, and that search is compared with a slow one.
+**Only tested.** A marker that shares no code with the program reads whole printed sheets and both
+keys, and measures the figures. It checks that:
+- Each number has the same puzzle on all three, and the puzzles don't overlap or leave the page.
+- The drawing shows the key's angles, each reason suits its sum, and the printed working is right.
+- The equal sides and parallel lines that a key relies on are marked, and every mark and all
+  that the question says is true.
+- The illustrated key says what the plain one does, and each step's number is on that step's arc.
+- There's no shorter way to x, and no given is idle or follows from the others. The command searches
+  for a shorter way too, but that search isn't proved. The marker finds the relations afresh from the
+  picture, and works the puzzle itself.
+
+That a larger `--count` only adds puzzles is also only tested.
 
 ## The code
 | In src/ | Job |
@@ -59,3 +76,7 @@ exits with 2 for a wrong option, and with 3 if it can't write.
 | drawings, labels, boards | fit the marks and labels, or call the figure crowded |
 | puzzles | try figures, givens and targets, and keep the best |
 | wording, pictures, sheets, main | write it all out |
+
+The marker is in the .tests files that have no module of their own, apart from `samples`: `pages` and
+`paper` read the print, `inspector` checks a figure, `textbook` finds its relations, `pupil` works
+it, and `marker` checks the keys.
