@@ -56,17 +56,24 @@ fn Attempt.can_finish(self, plan: [Id], trails: [List<Id>], limit: Int) -> Bool 
   if plan.size > limit { return false }
   trail = trails.first() else return @works(plan)
   goal = trail[trail.size - 1]
-  @groups.any(group => {
-    if not group.has(goal) { return false }
-    needs = group.filter(id => id != goal and not @givens.has(id))
-    for id in needs {
-      depth = @depths.get(id) else return false
-      if trail.has(id) or depth + trail.size > limit { return false }
-    }
 
-    unplanned = needs.filter(id => not plan.has(id))
-    @can_finish(plan + unplanned, trails[1..] + unplanned.map(id => trail + [id]), limit)
-  })
+  // Many steps add the same angles to the plan, and trying each of those can take many minutes.
+  var additions = List<List<Id>>()
+  for group in @groups.filter(group => group.has(goal)) {
+    needs = group.filter(id => id != goal and not @givens.has(id))
+    if needs.all(id => @can_come_before(id, trail, limit)) {
+      additions.push_unique(needs.filter(id => not plan.has(id)))
+    }
+  }
+
+  additions.any(
+    added => @can_finish(plan + added, trails[1..] + added.map(id => trail + [id]), limit)
+  )
+}
+
+fn Attempt.can_come_before(self, id: Id, trail: [Id], limit: Int) -> Bool {
+  depth = @depths.get(id) else return false
+  not trail.has(id) and depth + trail.size <= limit
 }
 
 // Whether the plan's first angle can be found by way of its others alone.
