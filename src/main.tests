@@ -44,6 +44,13 @@ test "no puzzle comes twice, even when the facts favor one" with scenarios {
   })
 }
 
+test "a puzzle doesn't come again with a spare line or shape added" with scenarios {
+  with_tool(() => {
+    key = run_command("--seed 1 --facts square,triangle --steps 2 --print text").stdout
+    expect key.count("180° − 45° − 90° = 45°") + key.count("180° − 90° − 45° = 45°") == 1
+  })
+}
+
 // Puzzles that shared a random stream would differ, but would be set on the same few figures.
 test "the usual sheet has six different figures" with scenarios {
   seed = each(1, 2, 3)
