@@ -48,7 +48,7 @@ fn make_batch(options: Options, seed: Seed) -> Batch {
 
   claim if succeeds {
     every at, puzzle in result.puzzles {
-      every earlier in result.puzzles[..at] { earlier.likeness() != puzzle.likeness() }
+      every earlier in result.puzzles[..at] { not puzzles.have_same_numbers(earlier, puzzle) }
     }
   }
 

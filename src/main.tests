@@ -44,6 +44,18 @@ test "no puzzle comes twice, even when the facts favor one" with scenarios {
   })
 }
 
+test "no puzzle comes twice, whichever fixed angles the facts favor" with scenarios {
+  names = [each("square", "equilateral"), each("triangle", "exterior", "quadrilateral"), "vertical"]
+  with_tool(() => {
+    printout = saved(3, "--facts {names.join(",")} --steps 2")
+    marker.mark(printout, Request {
+      facts: names.map(name => "{name}"),
+      step_count: 2,
+      puzzle_count: 6,
+    })
+  })
+}
+
 test "a puzzle doesn't come again with a spare line or shape added" with scenarios {
   with_tool(() => {
     key = run_command("--seed 1 --facts square,triangle --steps 2 --print text").stdout

@@ -31,9 +31,9 @@ pub fn mark(printout: Printout, request: Request) -> ignorable List<Text> {
   cited
 }
 
-// These are the same for two puzzles that differ only in their lettering, size or position.
+// These are the same for two puzzles that differ only in lettering, position or spare lines.
 fn measurements(figure: Paper) -> List<List<Int>> {
-  [textbook.all_corners(figure), figure.arced("given"), figure.arced("target")].map(
+  [figure.arced("given"), figure.arced("target")].map(
     corners => corners.map(corner => corner.degrees()).sorted()
   )
 }

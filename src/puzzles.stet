@@ -39,6 +39,15 @@ pub spec fn is_readable(puzzle: Puzzle) -> Bool {
   labels.are_readable(puzzle.labels, puzzle.drawing)
 }
 
+// However a copy is turned, lettered or added to, it gives the same sizes and has the same answer.
+pub spec fn have_same_numbers(one: Puzzle, other: Puzzle) -> Bool {
+  one.chain.steps.last()?.angle.degrees() == other.chain.steps.last()?.angle.degrees()
+    and is_permutation(
+      one.chain.givens.map(given => given.degrees()),
+      other.chain.givens.map(given => given.degrees()),
+    )
+}
+
 // The sizes of a puzzle's angles, in order. They stay the same if it's turned, flipped or lettered
 // another way, so two puzzles with the same likeness count as one.
 pub data Likeness { gaps: List<Int>, givens: List<Int>, answer: Int }

@@ -32,7 +32,7 @@ pub fn links_in(figure: Paper, squares: [List<Spot>]) -> List<Link> {
 }
 
 // Returns every angle that's drawn, apart from the straight and reflex ones.
-pub fn all_corners(figure: Paper) -> List<Corner> {
+fn all_corners(figure: Paper) -> List<Corner> {
   var corners = List<Corner>()
   for vertex in figure.points() {
     arms = figure.arms(vertex)
