@@ -14,7 +14,7 @@
 4. Any equal sides or parallel lines that the key relies on are marked, and every mark is true.
 5. x is as many deductions away as I asked for. The permitted facts offer no shorter way.
 6. I can read every label: none touches another label or a line, or runs off the picture.
-7. No puzzle comes twice on a sheet, even turned, flipped or lettered another way.
+7. No puzzle comes twice on a sheet, even turned, flipped, relettered or with spare lines added.
 
 ## Other rules
 - A step finds one angle by one fact, even if that's just a square's 90°. The exception goes between
@@ -31,7 +31,7 @@
   from the others. Neither x nor a given is a right angle, or has a line through it.
 - A figure is also crowded if an angle's label is nearer to another marked corner than to its own,
   or if the key's step numbers don't fit. A step's number sits on its own arc.
-- Two puzzles count as the same if their givens, their x and the angles between neighboring lines
-  have the same sizes. If too few different ones are found, nothing is printed or saved.
+- Two puzzles count as the same if their givens and their x have the same sizes, whatever their
+  figures. If too few different ones are found, nothing is printed or saved.
 - A puzzle depends on the seed, its number, the facts and the steps, so a larger `--count` only adds
   puzzles. Saving the same seed in the same folder replaces its three files.

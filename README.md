@@ -39,8 +39,7 @@ line's direction as it's recorded, and don't promise that the search finds anyth
 
 **Proved:**
 - A sheet has as many puzzles as you asked for, each with one to five givens.
-- No two of them have the same likeness, which lists the sizes of a puzzle's angles. That this tells
-  a copy from a new puzzle is only tested.
+- No two of them have both the same sizes for their givens and the same answer, so none is a copy.
 - Neither x nor a given is a right angle, or has a line from its corner running through it.
 - No other whole number for x agrees with the givens and with the sums in the key.
 - To the nearest pixel, the room that's reserved for a label is on the picture, and touches no other

@@ -55,9 +55,15 @@ fn make_batch(options: Options, seed: Seed) -> Batch {
   syllabus = options.facts else Syllabus.everything()
   var made = List<Puzzle>(), taken = Set<Likeness>()
   for number in 0..options.count {
+    invariant every earlier in made { taken.has(earlier.likeness()) }
+
     var rng = random.stream(seed, number)
     puzzle = puzzles.make(syllabus, options.steps, edit rng, taken)
       else fail NoPuzzle { made: made.size }
+    prove every earlier in made { not puzzles.have_same_numbers(earlier, puzzle) } by {
+      puzzles.copies_are_alike(earlier, puzzle)
+    }
+
     taken.add(puzzle.likeness())
     made.push(puzzle)
   }

@@ -48,19 +48,23 @@ pub spec fn have_same_numbers(one: Puzzle, other: Puzzle) -> Bool {
     )
 }
 
-// The sizes of a puzzle's angles, in order. They stay the same if it's turned, flipped or lettered
-// another way, so two puzzles with the same likeness count as one.
-pub data Likeness { gaps: List<Int>, givens: List<Int>, answer: Int }
+// The sizes of a puzzle's givens, in order, and its answer. Two puzzles with the same likeness
+// count as one. The figure is left out, since a spare line would make a copy seem new.
+pub data Likeness { givens: List<Int>, answer: Int }
 
-pub fn Puzzle.likeness(self) -> Likeness { likeness_of(@chain, @drawing.figure) }
+pub fn Puzzle.likeness(self) -> Likeness { likeness_of(@chain) }
 
-fn likeness_of(chain: Chain, figure: Figure) -> Likeness {
-  var gaps = List<Angle>()
-  for point in 0..figure.positions.size { gaps += figure.gaps(point) }
-  Likeness { gaps: sizes(gaps), givens: sizes(chain.givens), answer: chain.target().degrees() }
+fn likeness_of(chain: Chain) -> Likeness {
+  Likeness {
+    givens: chain.givens.map(given => given.degrees()).sorted(),
+    answer: chain.target().degrees(),
+  }
 }
 
-fn sizes(angles: [Angle]) -> List<Int> { angles.map(angle => angle.degrees()).sorted() }
+pub proof fn copies_are_alike(one: Puzzle, other: Puzzle) {
+  require one.chain.steps.size > 0 and other.chain.steps.size > 0
+  claim if have_same_numbers(one, other) { one.likeness() == other.likeness() }
+}
 
 // Comparing more figures leaves fewer idle lines, but makes the puzzles more alike.
 const figures_to_compare = 30
@@ -126,7 +130,7 @@ fn Search.try_givens(edit self, drawing: Drawing, edit rng: Rng) {
         continue
       }
 
-      if @taken.has(likeness_of(chain, figure)) { continue }
+      if @taken.has(likeness_of(chain)) { continue }
       placed = labels.arrange(drawing, chain) catch labels.Crowded {} { continue }
       if not solver.has_shortcut(chain) { @best = Puzzle { drawing, chain, labels: placed } }
     }
