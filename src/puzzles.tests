@@ -16,6 +16,14 @@ test "a puzzle has a few givens, none of them spare, and no shortcut" (
   }
 }
 
+// Two steps find the 81° in an arrowhead, a third its reflex 360° − 163°, and the fourth
+// x = 360° − 197° − 81° − 51°.
+test "a puzzle that a concave quadrilateral solves in four steps isn't set for seven" {
+  var rng = random.stream(23, 2)
+  puzzle = make(Syllabus.everything(), 7, edit rng) else panic("every seed has a puzzle")
+  expect puzzle.likeness() != Likeness { givens: [51, 99, 163], answer: 31 }
+}
+
 test "facts that lead nowhere make no puzzle" {
   var rng = random.new(1)
   expect make(Syllabus { facts: [:square] }, 2, edit rng) is none
