@@ -7,14 +7,16 @@ import ./textbook { Link }
 // An angle's position in the pupil's list.
 type Id = Size
 
-// Any angle of a group follows from the others in one step.
-pub type Pupil { corners: List<Corner>, groups: List<List<Id>> }
+// For each angle, `ways` has the sets of others that it follows from in one step.
+pub type Pupil { corners: List<Corner>, ways: List<List<List<Id>>> }
 
 pub fn Pupil.new(links: [Link], covered: [Text]) -> Pupil {
-  var pupil = Pupil { corners: [], groups: [] }
+  var pupil = Pupil { corners: [], ways: [] }
   for link in links.filter(link => link.facts.all(fact => covered.has(fact))) {
     for corner in link.corners { pupil.corners.push_unique(corner) }
-    pupil.groups.push_unique(pupil.ids(link.corners).sorted())
+    pupil.ways.grow_to(pupil.corners.size, [])
+    ids = pupil.ids(link.corners).sorted()
+    for id in ids { pupil.ways[id].push_unique(ids.filter(other => other != id)) }
   }
 
   pupil
@@ -24,62 +26,74 @@ fn Pupil.ids(self, corners: [Corner]) -> List<Id> {
   corners.map(corner => @corners.find(corner) else panic("a covered fact is about the angle"))
 }
 
-// Returns none if the givens don't lead to the angle at all.
+// Returns none if the givens don't lead to the angle at all. A plan has the angles to work out.
+// Each one that fails reveals a hurdle: some angles, one of which every plan that works has to
+// have.
 pub fn Pupil.fewest_steps(self, to: Corner, givens: [Corner]) -> Int? {
   known = @ids(givens)
   target = @ids([to])[0]
-  attempt = Attempt { groups: @groups, givens: known, depths: depths_from(known, @groups) }
-  var limit = try attempt.depths.get(target)
-  while limit > 0 and not attempt.can_finish([target], [[target]], limit) { limit += 1 }
-  limit
-}
+  within_reach = @found_by(List.filled_by(@corners.size, id => id), known)
+  if not within_reach.has(target) { return none }
 
-// Returns each angle that can be found, with how many layers of steps it rests on.
-fn depths_from(givens: [Id], groups: [List<Id>]) -> Map<Id, Int> {
-  var depths = Map.of(givens, id => (id, 0)), depth = 0
+  var hurdles = List<List<Id>>(), limit = 0
   loop {
-    depth += 1
-    layer = groups
-      .map(group => group.filter(id => not depths.has(id)))
-      .filter(unknown => unknown.size == 1)
-    if layer.is_empty() { return depths }
-    for unknown in layer { depths[unknown[0]] = depth }
-  }
-}
-
-type Attempt { groups: List<List<Id>>, givens: List<Id>, depths: Map<Id, Int> }
-
-// Whether the plan, which has the angles to work out, can be completed within `limit` of them.
-// Each trail leads from the target to a planned angle that has no step yet, by way of the angles
-// that wait for it.
-fn Attempt.can_finish(self, plan: [Id], trails: [List<Id>], limit: Int) -> Bool {
-  if plan.size > limit { return false }
-  trail = trails.first() else return @works(plan)
-  goal = trail[trail.size - 1]
-
-  // Many steps add the same angles to the plan, and trying each of those can take many minutes.
-  var additions = List<List<Id>>()
-  for group in @groups.filter(group => group.has(goal)) {
-    needs = group.filter(id => id != goal and not @givens.has(id))
-    if needs.all(id => @can_come_before(id, trail, limit)) {
-      additions.push_unique(needs.filter(id => not plan.has(id)))
+    plan = plan_over(hurdles, limit) else {
+      limit += 1
+      continue
     }
+
+    if @found_by(plan, known).has(target) { return limit }
+    var stuck = plan, hurdle = List<Id>()
+    for id in within_reach {
+      if @found_by(stuck + [id], known).has(target) { hurdle.push(id) } else { stuck.push(id) }
+    }
+
+    hurdles.push(hurdle)
+  }
+}
+
+// Returns the givens, and all that can be found from them by way of the plan's angles alone.
+fn Pupil.found_by(self, plan: [Id], givens: [Id]) -> List<Id> {
+  var found = copy givens, is_known = List.filled_by(@corners.size, id => givens.has(id))
+  loop {
+    before = found.size
+    for id in plan {
+      if not is_known[id] and @ways[id].any(needs => needs.all(need => is_known[need])) {
+        is_known[id] = true
+        found.push(id)
+      }
+    }
+
+    if found.size == before { return found }
+  }
+}
+
+// Returns a plan of `limit` angles at most that has one from each hurdle, if there is such a plan.
+fn plan_over(take hurdles: List<List<Id>>, limit: Int) -> List<Id>? {
+  hurdles.sort_by(hurdle => hurdle.size)
+  narrowest = copy (hurdles.first() else return List<Id>())
+  if count_apart(hurdles) > limit { return none }
+  for id in narrowest {
+    if plan_over(hurdles.filter(hurdle => not hurdle.has(id)), limit - 1) is some(rest) {
+      return rest + [id]
+    }
+
+    for edit hurdle in hurdles { hurdle.retain(other => other != id) }
   }
 
-  additions.any(
-    added => @can_finish(plan + added, trails[1..] + added.map(id => trail + [id]), limit)
-  )
+  none
 }
 
-fn Attempt.can_come_before(self, id: Id, trail: [Id], limit: Int) -> Bool {
-  depth = @depths.get(id) else return false
-  not trail.has(id) and depth + trail.size <= limit
-}
+// Hurdles that share no angle take a step each.
+fn count_apart(hurdles: [List<Id>]) -> Int {
+  var seen = List<Id>(), count = 0
+  for hurdle in hurdles {
+    if hurdle.any(id => seen.has(id)) { continue }
+    seen += hurdle
+    count += 1
+  }
 
-// Whether the plan's first angle can be found by way of its others alone.
-fn Attempt.works(self, plan: [Id]) -> Bool {
-  usable = @groups.filter(group => group.all(id => plan.has(id) or @givens.has(id)))
-  depths_from(@givens, usable).has(plan[0])
+  count
 }
 
 fn angle(number: Int) -> Corner { Corner { vertex: vec2(0.0, 0.0), arms: [0, number] } }
