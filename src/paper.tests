@@ -6,8 +6,9 @@ pub type Spot = Vec2<F64>
 pub data Line { start: Spot, end: Spot }
 data Writing { text: Text, class: Text, center: Spot, half_size: Spot }
 
-// A measured angle. Its arms are whole headings, with the lower one first.
-pub data Corner { vertex: Spot, arms: List<Int> }
+// A measured angle. Its arms are whole headings, with the lower one first. It's the smaller
+// of the two angles that they make, unless it goes the long way around.
+pub data Corner { vertex: Spot, arms: List<Int>, is_long_way: Bool = false }
 
 data Arc { corner: Corner, radius: F64, class: Text }
 
@@ -84,11 +85,11 @@ table thousandths_wide(character: Char) -> Int {
 // SVG gives an arc by its ends, its radius and the way that it turns. The center that follows from
 // those has to be one of the figure's points.
 fn Paper.read_arc(self, element: Str) -> Arc {
-  ["M", from, "A", radii, "0", "0", sweep, to] =
+  ["M", from, "A", radii, "0", "0", turn, to] =
     attribute(element, "d").words().list() else panic("an arc is less than half a circle")
   (start, end, radius) = (spot(from), spot(to), spot(radii).x)
   half = (end - start) / 2
-  inward = vec2(half.y, -half.x).normalize_or_zero() * if sweep == "0" { 1.0 } else { -1.0 }
+  inward = vec2(half.y, -half.x).normalize_or_zero() * if turn == "0" { 1.0 } else { -1.0 }
   center = start + half + inward * (radius * radius - half.length_squared()).sqrt()
   vertex = @point_nearest(center)
   expect (vertex - center).length() < 0.5
@@ -133,7 +134,17 @@ pub fn measure(one: Spot, vertex: Spot, other: Spot) -> Corner {
   Corner { vertex, arms: [heading(vertex, one), heading(vertex, other)].sorted() }
 }
 
-pub fn Corner.degrees(self) -> Int { min(@arms[1] - @arms[0], 360 - @arms[1] + @arms[0]) }
+// Returns the angle that opens clockwise from one heading to another. Of the two sides of a
+// straight line, the one that opens from the higher heading counts as the long way.
+pub fn sweep(vertex: Spot, from: Int, to: Int) -> Corner {
+  degrees = (to - from).floor_mod(360)
+  Corner { vertex, arms: [from, to].sorted(), is_long_way: degrees > 180 or from - to == 180 }
+}
+
+pub fn Corner.degrees(self) -> Int {
+  smaller = min(@arms[1] - @arms[0], 360 - @arms[1] + @arms[0])
+  if @is_long_way { 360 - smaller } else { smaller }
+}
 
 // Whether a heading is one of the arms, or between them.
 pub fn Corner.spans(self, arm: Int) -> Bool {

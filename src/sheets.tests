@@ -56,6 +56,12 @@ test "a printed key gets full marks with any class's facts" (seed: Int, more: [F
   for name in marked(seed, syllabus, 4) { expect syllabus.facts.any(fact => fact.name == name) }
 }
 
+// With so few facts, a reflex angle is often the quick way past a point.
+test "a class that knows the angles around a point finds no shorter way" {
+  other = each(Fact.triangle, Fact.exterior)
+  _ = marked(each(0..10), Syllabus { facts: [:point, other] }, 5)
+}
+
 test "a class that only knows the triangle's sum gets triangles that share a corner" {
   expect marked(each(0..5), Syllabus { facts: [:triangle] }, 2) == ["triangle", "triangle"]
 }

@@ -3,7 +3,7 @@ import ./boards
 import ./chains { Chain }
 import ./drawings
 import ./facts { Fact, Syllabus }
-import ./paper { Corner, Paper }
+import ./paper { Paper, sweep }
 import ./pictures
 import ./puzzles { Puzzle }
 import ./samples
@@ -69,9 +69,8 @@ test "the survey finds just the relations that show on paper" {
     spots = figure.positions.map(at => printed.point_nearest(vec2(at.x, F64(boards.height) - at.y)))
     surveyed = descriptions(relations_in(figure).map(relation => Link {
       facts: relation.reason.facts().map(fact => "{fact.name}"),
-      corners: relation.angles().map(angle => Corner {
-        vertex: spots[angle.vertex],
-        arms: [angle.from, angle.to].map(arm => (360 - arm) % 360).sorted(),
+      corners: relation.angles().map(angle => {
+        sweep(spots[angle.vertex], (360 - angle.to) % 360, (360 - angle.from) % 360)
       }),
     }))
 

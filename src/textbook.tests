@@ -1,6 +1,6 @@
 // Finds every place where a fact applies in a printed figure, by trying all of its angles and
 // points. It shares no code with the survey, so it sees the relations that the survey misses.
-import ./paper { Corner, Paper, Spot, heading, measure, opposite }
+import ./paper { Corner, Paper, Spot, heading, opposite, sweep }
 
 // These facts tie these angles together, so that any one of the angles follows from the rest.
 pub data Link { facts: List<Text>, corners: List<Corner> }
@@ -28,7 +28,12 @@ pub fn links_in(figure: Paper, squares: [List<Spot>]) -> List<Link> {
     links.push(Link { facts: ["quadrilateral"], corners: corners_of(quadrilateral) })
   }
 
-  links.filter(link => link.corners.all(corner => corners.has(corner)))
+  links.filter(link => link.corners.all(corner => is_drawn(corner, figure)))
+}
+
+fn is_drawn(corner: Corner, figure: Paper) -> Bool {
+  arms = figure.arms(corner.vertex)
+  corner.arms.all(arm => arms.has(arm))
 }
 
 // Returns every angle that's drawn, apart from the straight and reflex ones.
@@ -54,19 +59,20 @@ fn fan_links(vertex: Spot, arms: [Int]) -> List<Link> {
     var fans: List<Fan> = [Fan { corners: [], degrees: 0 }]
     while fans.pop() is some(fan) {
       last = (first + fan.degrees) % 360
-      whole = Corner { vertex, arms: [first, last].sorted() }
-      match fan.degrees {
-        1..=179 if fan.corners.size > 1 =>
-          links.push(Link { facts: ["adjacent"], corners: fan.corners + [whole] })
-        180 => links.push(Link { facts: ["line"], corners: fan.corners })
-        360 => links.push(Link { facts: ["point"], corners: fan.corners })
-        else => {}
+      if fan.degrees == 180 { links.push(Link { facts: ["line"], corners: fan.corners }) }
+      if fan.degrees == 360 {
+        links.push(Link { facts: ["point"], corners: fan.corners })
+      } else if fan.corners.size > 1 {
+        links.push(Link {
+          facts: ["adjacent"],
+          corners: fan.corners + [sweep(vertex, first, last)],
+        })
       }
 
       for next in arms {
         degrees = (next - last).floor_mod(360)
-        if 0 < degrees < 180 and fan.degrees + degrees <= 360 {
-          corner = Corner { vertex, arms: [last, next].sorted() }
+        if degrees > 0 and fan.degrees + degrees <= 360 {
+          corner = sweep(vertex, last, next)
           fans.push(Fan { corners: fan.corners + [corner], degrees: fan.degrees + degrees })
         }
       }
@@ -100,8 +106,8 @@ table parallel_fact(between_parallels: Int, is_same_side: Bool) -> Str? {
   _ | _     => none
 }
 
-// Returns each convex polygon, once for every corner that it could start from and each way around.
-// The angles that are measured in a concave or crossed one fall short of the sum.
+// Returns each polygon, once for every corner that it could start from and each way around. The
+// angles that are measured in a crossed one have the wrong sum.
 fn polygons(size: Size, figure: Paper) -> List<List<Spot>> {
   points = figure.points()
   var paths: List<List<Spot>> = points.map(point => [point])
@@ -116,13 +122,21 @@ fn polygons(size: Size, figure: Paper) -> List<List<Spot>> {
   paths.filter(path => {
     if not figure.joins(path[size - 1], path[0]) { return false }
     sizes = corners_of(path).map(corner => corner.degrees())
-    sizes.all(degrees => 0 < degrees < 180) and sizes.sum() == 180 * (size - 2)
+    sizes.all(degrees => degrees % 180 != 0) and sizes.sum() == 180 * (size - 2)
   })
 }
 
+// The inside of a polygon is the side whose angles add up to less.
 fn corners_of(polygon: [Spot]) -> List<Corner> {
   around = polygon + polygon
-  List.filled_by(polygon.size, i => measure(around[i], around[i + 1], around[i + 2]))
+  var left = List<Corner>(), right = List<Corner>()
+  for i in 1..=polygon.size {
+    (back, ahead) = (heading(around[i], around[i - 1]), heading(around[i], around[i + 1]))
+    left.push(sweep(around[i], back, ahead))
+    right.push(sweep(around[i], ahead, back))
+  }
+
+  if left.sum(corner => corner.degrees()) < 180 * polygon.size { left } else { right }
 }
 
 fn triangle_links(triangle: [Spot], figure: Paper) -> List<Link> {
