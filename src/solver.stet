@@ -120,40 +120,81 @@ fn Solver.list_ways(self, route: Route, routes: [Route?], edit ways: List<Way>) 
   ways.push(way)
 }
 
-// Whether fewer steps lead from the chain's givens to its last angle. This works backward from
-// there, through every set of angles that could still be owed after each number of steps.
+// Whether fewer steps lead from the chain's givens to its last angle. This tries short plans of
+// which angles to find. Each one that fails shows a hurdle, which all later plans have to clear.
 pub fn Solver.has_shortcut(self, chain: Chain) -> Bool {
-  routes = @routes(chain.givens)
-  usable = @ways.filter(way => way.needs.all(id => routes[id] is not none))
-  ways_to = usable.group_by(way => way.finds)
-  var debts = Set<List<AngleId>>()
-  debts.add([@id(chain.target())])
-  for steps_left in reverse 0..chain.steps.size - 1 {
-    var earlier = Set<List<AngleId>>()
-    for debt in debts {
-      for paid in debt {
-        for way in ways_to.get(paid) else panic("an angle that was reached has a way") {
-          var owed = debt.filter(id => id != paid)
-          for id in way.needs {
-            if route_to(id, routes).round > 0 { owed.push_unique(id) }
-          }
-
-          if owed.is_empty() { return true }
-          if fewest_steps(owed, routes) <= steps_left { earlier.add(owed.sorted()) }
-        }
-      }
-    }
-
-    debts = earlier
+  givens = BitSet.of(chain.givens.map(given => @id(given)))
+  target = @id(chain.target())
+  var hurdles = List<Hurdle>()
+  while plan_clearing(copy hurdles, chain.steps.size - 1) is some(plan) {
+    hurdles.push(@hurdle_missed_by(plan, givens, target) else return true)
   }
 
   false
 }
 
-// Returns a lower bound on the steps that find all these angles. Each takes a step of its own, and
-// none comes before its round.
-fn fewest_steps(ids: [AngleId], routes: [Route?]) -> Int {
-  var steps = 0
-  for round in ids.map(id => route_to(id, routes).round).sorted() { steps = max(steps + 1, round) }
-  steps
+// Some angles, of which every chain to the target has to find at least one.
+type Hurdle = List<AngleId>
+
+// Returns none if the plan reaches the target. Otherwise it's widened as far as it can be while it
+// still doesn't, and the angles that are left over are a hurdle.
+fn Solver.hurdle_missed_by(self, take plan: BitSet, givens: BitSet, target: AngleId) -> Hurdle? {
+  var known = @carry_out(plan, givens), hurdle = List<AngleId>()
+  if known.has(target) { return none }
+  for id in 0..@angles.size {
+    var wider = copy plan
+    wider.add(id)
+    reached = @carry_out(wider, known)
+    if reached.has(target) {
+      hurdle.push(id)
+    } else {
+      plan = wider
+      known = reached
+    }
+  }
+
+  hurdle
+}
+
+// Returns what's known once as much of the plan as possible has been found.
+fn Solver.carry_out(self, plan: BitSet, take known: BitSet) -> BitSet {
+  loop {
+    before = known.count()
+    for way in @ways {
+      if plan.has(way.finds) and way.needs.all(id => known.has(id)) { known.add(way.finds) }
+    }
+
+    if known.count() == before { return known }
+  }
+}
+
+// Returns at most `limit` angles that have one from each hurdle, if that can be done.
+fn plan_clearing(take hurdles: List<Hurdle>, limit: Int) -> BitSet? {
+  if hurdles.is_empty() { return BitSet() }
+  hurdles.sort_by(hurdle => hurdle.size)
+  if fewest_to_clear(hurdles) > limit { return none }
+  for id in copy hurdles[0] {
+    if plan_clearing(hurdles.filter(hurdle => not hurdle.has(id)), limit - 1) is some(rest) {
+      var plan = rest
+      plan.add(id)
+      return plan
+    }
+
+    // No plan with that angle is short enough, so it needn't be tried again.
+    for edit hurdle in hurdles { hurdle.retain(other => other != id) }
+  }
+
+  none
+}
+
+// Returns a lower bound. Hurdles that have no angle in common take one each.
+fn fewest_to_clear(hurdles: [Hurdle]) -> Int {
+  var counted = BitSet(), count = 0
+  for hurdle in hurdles {
+    if hurdle.any(id => counted.has(id)) { continue }
+    counted.add_all(BitSet.of(hurdle))
+    count += 1
+  }
+
+  count
 }

@@ -75,3 +75,57 @@ test "the search for shortcuts agrees with a slow model" {
 
   expect verdicts.size == 2
 }
+
+// A second model, which can manage longer chains. It works backward from the last angle,
+// through every set of angles that could still be owed after each number of steps.
+fn Solver.has_shortcut_backward(self, chain: Chain) -> Bool {
+  routes = @routes(chain.givens)
+  usable = @ways.filter(way => way.needs.all(id => routes[id] is not none))
+  ways_to = usable.group_by(way => way.finds)
+  var debts = Set<List<AngleId>>()
+  debts.add([@id(chain.target())])
+  for steps_left in reverse 0..chain.steps.size - 1 {
+    var earlier = Set<List<AngleId>>()
+    for debt in debts {
+      for paid in debt {
+        for way in ways_to.get(paid) else panic("an angle that was reached has a way") {
+          var owed = debt.filter(id => id != paid)
+          for id in way.needs {
+            if route_to(id, routes).round > 0 { owed.push_unique(id) }
+          }
+
+          if owed.is_empty() { return true }
+          if fewest_steps(owed, routes) <= steps_left { earlier.add(owed.sorted()) }
+        }
+      }
+    }
+
+    debts = earlier
+  }
+
+  false
+}
+
+// Returns a lower bound on the steps that find all these angles. Each takes a step of its own, and
+// none comes before its round.
+fn fewest_steps(ids: [AngleId], routes: [Route?]) -> Int {
+  var steps = 0
+  for round in ids.map(id => route_to(id, routes).round).sorted() { steps = max(steps + 1, round) }
+  steps
+}
+
+test "the search for shortcuts agrees with working backward, on long chains" {
+  var verdicts = Set<Bool>()
+  for seed in 0..600 {
+    var rng = random.new(seed)
+    figure = samples.overgrown(seed, Syllabus.everything())
+    solver = Solver(survey.relations_in(figure), Syllabus.everything())
+    for chain in solver.chains(rng.sample(solver.angles, 4), 6 + seed % 4) {
+      is_nearer = solver.has_shortcut_backward(chain)
+      expect solver.has_shortcut(chain) == is_nearer
+      verdicts.add(is_nearer)
+    }
+  }
+
+  expect verdicts.size == 2
+}
