@@ -19,8 +19,9 @@
 ## Other rules
 - A step finds one angle by one fact, even if that's just a square's 90°. The exception goes between
   an isosceles triangle's apex and a base angle, and needs both `isosceles` and `triangle`.
-- Keys use no reflex angles and no concave quadrilaterals. Alternate and co-interior angles are the
-  ones between the parallels.
+- Keys find no straight or reflex angles, and use no concave quadrilaterals. A shorter way that does
+  still counts.
+- Alternate and co-interior angles are the ones between the parallels.
 - Lines count as parallel only if they have arrows, even when they're a square's opposite sides.
 - A figure may have a line or a mark that its key doesn't need. It has no squares, ticks or arrows
   unless a permitted fact is about them.

@@ -60,9 +60,9 @@ keys, and measures the figures. It checks that:
 - The equal sides and parallel lines that a key relies on are marked, and every mark and all
   that the question says is true.
 - The illustrated key says what the plain one does, and each step's number is on that step's arc.
-- There's no shorter way to x, and no given is idle or follows from the others. The command searches
-  for a shorter way too, but that search isn't proved. The marker finds the relations afresh from the
-  picture, and works the puzzle itself.
+- There's no shorter way to x, even by reflex angles, and no given is idle or follows from the others.
+  The command searches for a shorter way too, but that search isn't proved. The marker finds the
+  relations afresh from the picture, and works the puzzle itself.
 
 That a larger `--count` only adds puzzles is also only tested.
 

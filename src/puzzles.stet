@@ -132,9 +132,19 @@ fn Search.try_givens(edit self, drawing: Drawing, edit rng: Rng) {
 
       if @taken.has(likeness_of(chain)) { continue }
       placed = labels.arrange(drawing, chain) catch labels.Crowded {} { continue }
-      if not solver.has_shortcut(chain) { @best = Puzzle { drawing, chain, labels: placed } }
+      if not is_easier_than_its_key(chain, figure) {
+        @best = Puzzle { drawing, chain, labels: placed }
+      }
     }
   }
+}
+
+// Whether a pupil could find x in fewer steps, or do without a given. They may use angles that no
+// key would.
+fn is_easier_than_its_key(chain: Chain, figure: Figure) -> Bool {
+  pupil = Solver(survey.all_relations_in(figure), chain.syllabus)
+  chain.givens.any(given => pupil.can_find(given, chain.givens.filter(other => other != given)))
+    or pupil.has_shortcut(chain)
 }
 
 // A label would be unclear in an angle that has a line through it, and a right angle can be

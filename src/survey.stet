@@ -4,9 +4,20 @@ import ./angles { Angle, Direction, Point, turn }
 import ./figures { Figure, Line }
 import ./relations { Reason, Relation, Total }
 
-pub fn relations_in(figure: Figure) -> List<Relation> {
+// Returns the relations that a key may cite. Three letters can't name a straight or a reflex angle
+// clearly, so these have none.
+pub fn relations_in(figure: Figure) -> List<Relation> { relations_below(180, figure) }
+
+// Returns the relations that a pupil could use.
+pub fn all_relations_in(figure: Figure) -> List<Relation> { relations_below(360, figure) }
+
+fn relations_below(degrees: Int, figure: Figure) -> List<Relation> {
   lines = figure.lines()
-  var survey = Survey { figure, sightlines: sightlines_along(lines, figure.positions.size) }
+  var survey = Survey {
+    figure,
+    too_wide: degrees,
+    sightlines: sightlines_along(lines, figure.positions.size),
+  }
 
   // Of two equally short keys, the solver takes the one whose relations come first.
   survey.add_squares()
@@ -43,12 +54,18 @@ fn sightlines_along(lines: [Line], point_count: Size) -> Sightlines {
   sightlines
 }
 
-type Survey { figure: read Figure, sightlines: Sightlines, found: List<Relation> = [] }
+type Survey {
+  figure: read Figure,
+  too_wide: Int,
+  sightlines: Sightlines,
+  found: List<Relation> = [],
+}
 
-// Adds the relation if both arms of each of its angles are drawn.
+// Adds the relation if none of its angles is too wide, and both arms of each are drawn.
 fn Survey.add(edit self, reason: Reason, take parts: List<Angle>, total: Total) {
   relation = Relation { reason, parts, total }
   for angle in relation.angles() {
+    if angle.degrees() >= @too_wide { return }
     if [angle.from, angle.to].any(arm => @figure.ray(angle.vertex, arm) is none) { return }
   }
 
@@ -70,8 +87,11 @@ fn Survey.add_squares(edit self) {
   }
 }
 
+// Returns the angles inside a quadrilateral whose corners go counterclockwise.
 fn Survey.corners_of(self, a: Point, b: Point, c: Point, d: Point) -> List<Angle> {
-  [@corner(d, a, b), @corner(a, b, c), @corner(b, c, d), @corner(c, d, a)]
+  [(d, a, b), (a, b, c), (b, c, d), (c, d, a)].map(((before, vertex, after)) => {
+    Angle { vertex, from: @direction(vertex, after), to: @direction(vertex, before) }
+  })
 }
 
 fn Survey.add_parallels(edit self, one: Line, other: Line) {
@@ -103,44 +123,47 @@ fn Survey.add_vertical(edit self, vertex: Point) {
   }
 }
 
-// Any three or more rays divide the full turn. The widest share decides what the others add up to.
+// Any two or more rays divide the full turn. All of its shares but one add up to the rest of it.
 fn Survey.add_fans(edit self, vertex: Point) {
   var fans: List<List<Direction>> = [[]]
   for ray in @figure.rays(vertex) { fans += fans.map(fan => fan + [ray.direction]) }
 
-  for fan in fans.filter(fan => fan.size >= 3) {
+  for fan in fans.filter(fan => fan.size >= 2) {
     shares =
       List.filled_by(fan.size, i => Angle { vertex, from: fan[i], to: fan[(i + 1) % fan.size] })
-    widest = shares.max_by(share => share.degrees()) else panic("a fan has rays")
-    others = shares.filter(share => share != widest)
-    if widest.degrees() < 180 {
-      @add(:around(vertex), shares, :degrees(360))
-    } else if widest.degrees() == 180 {
-      @add(:on_line(@figure.points_of(widest)), others, :degrees(180))
-    } else {
-      @add(:adjacent, others, :angle(Angle.between(vertex, widest.from, widest.to)))
+    @add(:around(vertex), shares, :degrees(360))
+    for left_out in shares {
+      others = shares.filter(share => share != left_out)
+      rest = Angle { vertex, from: left_out.to, to: left_out.from }
+      if rest.degrees() == 180 {
+        @add(:on_line(@figure.points_of(rest)), others, :degrees(180))
+      }
+
+      if others.size > 1 { @add(:adjacent, others, :angle(rest)) }
     }
   }
 }
 
-// Finds each triangle and convex quadrilateral once, counterclockwise from its lowest point.
+// Finds each triangle and quadrilateral once, counterclockwise from its lowest point.
 fn Survey.add_polygons(edit self, a: Point) {
   for b in @sightlines[a].keys().filter(b => b > a) {
-    for c in @left_turns(a, b).filter(c => c > a) {
-      if @sightlines[c].has(a) { @add_triangle(a, b, c) }
-      for d in @left_turns(b, c).filter(d => d > a) {
-        if @left_turns(c, d).has(a) and @left_turns(d, a).has(b) {
-          @add(:quadrilateral([a, b, c, d]), @corners_of(a, b, c, d), :degrees(360))
+    for c in @sightlines[b].keys().filter(c => c > a) {
+      if @sightlines[c].has(a) and @turns_left(a, b, c) { @add_triangle(a, b, c) }
+      for d in @sightlines[c].keys().filter(d => d > a and @sightlines[d].has(a)) {
+        // Four points that go clockwise, or cross over, have a larger sum.
+        corners = @corners_of(a, b, c, d)
+        sizes = corners.map(corner => corner.degrees())
+        if sizes.sum() == 360 and sizes.all(size => size % 180 != 0) {
+          @add(:quadrilateral([a, b, c, d]), corners, :degrees(360))
         }
       }
     }
   }
 }
 
-fn Survey.left_turns(self, from: Point, at: Point) -> List<Point> {
+fn Survey.turns_left(self, from: Point, at: Point, to: Point) -> Bool {
   ahead = @direction(from, at)
-  left = Angle { vertex: at, from: ahead, to: turn(ahead, 180) }
-  @sightlines[at].keys().filter(next => left.contains(@direction(at, next)))
+  Angle { vertex: at, from: ahead, to: turn(ahead, 180) }.contains(@direction(at, to))
 }
 
 fn Survey.add_triangle(edit self, a: Point, b: Point, c: Point) {

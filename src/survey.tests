@@ -15,15 +15,20 @@ fn facts_in(figure: Figure) -> List<Fact> {
 }
 
 test "every relation is true of the angles that are drawn" (seed: Int) {
-  for relation in relations_in(samples.overgrown(seed, Syllabus.everything())) {
+  for relation in all_relations_in(samples.overgrown(seed, Syllabus.everything())) {
     total = match relation.total {
       :degrees(degrees) => degrees
       :angle(whole) => whole.degrees()
     }
 
     expect relation.parts.sum(part => part.degrees()) == total
-    expect relation.angles().all(angle => 0 < angle.degrees() < 180)
   }
+}
+
+test "a key may cite just the relations that have no straight or reflex angle" (seed: Int) {
+  figure = samples.overgrown(seed, Syllabus.everything())
+  expect relations_in(figure) == all_relations_in(figure)
+    .filter(relation => { relation.angles().all(angle => 0 < angle.degrees() < 180) })
 }
 
 test "equal sides and parallel lines count only when they're marked" {
@@ -67,7 +72,7 @@ test "the survey finds just the relations that show on paper" {
 
     // On paper, y runs downward and so headings run clockwise.
     spots = figure.positions.map(at => printed.point_nearest(vec2(at.x, F64(boards.height) - at.y)))
-    surveyed = descriptions(relations_in(figure).map(relation => Link {
+    surveyed = descriptions(all_relations_in(figure).map(relation => Link {
       facts: relation.reason.facts().map(fact => "{fact.name}"),
       corners: relation.angles().map(angle => {
         sweep(spots[angle.vertex], (360 - angle.to) % 360, (360 - angle.from) % 360)
