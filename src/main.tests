@@ -1,8 +1,8 @@
 // These tests run the real main on a simulated machine.
-import server/scenarios { CommandResult, read_file, run_command, write_file }
+import server/scenarios { CommandResult, main_host, read_file, run_command, write_file }
 import ./marker { Request }
 import ./pages { Printout }
-import ./paper { Line }
+import ./paper { Line, between }
 
 fn with_tool(scene: fn()) { scenarios.run(main, autostart: false, scene) }
 
@@ -169,5 +169,23 @@ test "a folder that can't be made is reported" with scenarios {
   with_tool(() => {
     write_file("taken", "a file")
     expect run_command("-n 1 --out taken").exit_code == 3
+  })
+}
+
+const saved_names: List<Text> = ["sheets/5-worksheet.svg", "sheets/5-key.svg", "sheets/5-key.txt"]
+
+// Returns the different commands that are at the foot of seed 5's saved files.
+fn saved_recipes() -> List<Text> {
+  files = saved_names.filter_map(name => read_file(name))
+  Set.of(files.map(file => between(file, "chase --seed 5 ", " --facts"))).keys()
+}
+
+test "a disk that fills up leaves no new worksheet beside an old key" with scenarios {
+  with_tool(() => {
+    _ = saved(5, "-n 1 -s 2")
+    room = run_command("--seed 5 -n 2 -s 3").stdout.size
+    main_host().edit_disk(disk => { disk.free_bytes = room })
+    expect run_command("--seed 5 -n 2 -s 3 --out sheets").exit_code == 3
+    expect saved_recipes().size <= 1
   })
 }
