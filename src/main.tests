@@ -189,3 +189,22 @@ test "a disk that fills up leaves no new worksheet beside an old key" with scena
     expect saved_recipes().size <= 1
   })
 }
+
+test "whatever stops a save, a worksheet has both of its own keys" with scenarios {
+  is_replacing = each(true, false)
+  with_tool(() => {
+    if is_replacing { _ = saved(5, "-n 1 -s 2") }
+    outcome = simulate(() => run_command("--seed 5 -n 1 -s 3 --out sheets"))
+    expect saved_recipes().size <= 1
+    if outcome.exit_code == 0 { expect saved_recipes() == ["--steps 3 --count 1"] }
+    if outcome.exit_code == 0 or read_file("sheets/5-worksheet.svg") is not none {
+      expect saved_names.all(name => read_file(name) is not none)
+    }
+  })
+}
+
+test "two runs that save one seed at once don't mix their files" with scenarios {
+  with_tool(() => {
+    scenarios.check_concurrent("--seed 5 -n 1 -s 2 --out sheets", "--seed 5 -n 1 -s 3 --out sheets")
+  })
+}
