@@ -15,6 +15,7 @@
 5. x is as many deductions away as I asked for. The permitted facts offer no shorter way.
 6. I can read every label: none touches another label or a line, or runs off the picture.
 7. No puzzle comes twice on a sheet, even turned, flipped, relettered or with spare lines added.
+8. A saved worksheet has its own two keys beside it, and never another sheet's.
 
 ## Other rules
 - A step finds one angle by one fact, even if that's just a square's 90°. The exception goes between
@@ -35,4 +36,6 @@
 - Two puzzles count as the same if their givens and their x have the same sizes, whatever their
   figures. If too few different ones are found, nothing is printed or saved.
 - A puzzle depends on the seed, its number, the facts and the steps, so a larger `--count` only adds
-  puzzles. Saving the same seed in the same folder replaces its three files.
+  puzzles.
+- Saving the same seed in the same folder replaces its three files, whatever the other options. A save
+  that fails or is stopped may leave keys and no worksheet.

@@ -64,7 +64,8 @@ keys, and measures the figures. It checks that:
   The command searches for a shorter way too, but that search isn't proved. The marker finds the
   relations afresh from the picture, and works the puzzle itself.
 
-That a larger `--count` only adds puzzles is also only tested.
+It's also only tested that a larger `--count` just adds puzzles, and that a saved worksheet has its
+own keys despite a full disk, a kill or a second run.
 
 ## The code
 | In src/ | Job |

@@ -75,9 +75,17 @@ fn make_batch(options: Options, seed: Seed) -> Batch {
 // The seed is in each name, so that a fresh batch doesn't replace last week's.
 fn save(batch: Batch, folder: Path, seed: Seed) {
   io.make_folders(folder)
-  io.save("{folder}/{seed}-worksheet.svg", batch.worksheet())
-  io.save("{folder}/{seed}-key.svg", batch.illustrated_key())
+  _lock = io.lock("{folder}/")
+
+  // This seed may have been saved with other options. Wherever this stops, the files that are left
+  // belong together, and a worksheet has both of its keys.
+  worksheet: Path = "{folder}/{seed}-worksheet.svg"
+  illustrated_key: Path = "{folder}/{seed}-key.svg"
+  io.remove(worksheet)
+  io.remove(illustrated_key)
   io.save("{folder}/{seed}-key.txt", batch.plain_key())
+  io.save(illustrated_key, batch.illustrated_key())
+  io.save(worksheet, batch.worksheet())
   io.write_stdout("Saved {seed}-worksheet.svg, {seed}-key.svg and {seed}-key.txt.\n")
 }
 
