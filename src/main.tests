@@ -131,6 +131,23 @@ test "each run is fresh, and the command at its foot repeats it" with scenarios 
   })
 }
 
+test "the advice on printing a key leads to the worksheet's own key" with scenarios {
+  with_tool(() => {
+    expect run_command("--print {each("key", "text")}").stderr
+      .contains("add --print to the whole command at the foot of its worksheet")
+
+    worksheet = run_command("--seed 4 -n 2 -s 3 -f triangle,line").stdout
+    foot = between(worksheet, ">chase ", "<")
+    printout = Printout {
+      worksheet,
+      illustrated_key: run_command("{foot} --print key").stdout,
+      plain_key: run_command("{foot} --print text").stdout,
+    }
+
+    marker.mark(printout, Request { facts: ["line", "triangle"], step_count: 3, puzzle_count: 2 })
+  })
+}
+
 test "the key cites only the facts that were named" with scenarios {
   with_tool(() => {
     key = run_command("--seed 1 --facts line,triangle --print text").stdout
