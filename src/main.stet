@@ -15,14 +15,14 @@ data Options {
   facts: Syllabus?,        // use only these facts, as in line,triangle,isosceles
   steps: StepCount = 4,    // how many deductions it takes to find x
   count: PuzzleCount = 6,  // how many puzzles to make
-  seed: Seed?,             // make the same puzzles as before, and not fresh ones
+  seed: Seed?,             // with the same facts and steps, make the same puzzles as before
   out: cli.File?,          // save the worksheet and both keys in this folder
   print: Output?,          // what to print, if not the worksheet
   list_facts: Bool,        // list the facts that a key can use
 }
   where out is none or print is none, "use either --out or --print",
     seed is not none or print is none or print == :worksheet,
-    "to print a key, give the --seed at the foot of its worksheet"
+    "to print a key, add --print to the whole command at the foot of its worksheet"
 
 Options is cli.Cli {
   facts as "-f --facts LIST",

@@ -172,7 +172,7 @@ test "a wrong option is explained" with scenarios {
     ("--facts line,circle", "--list-facts"),
     ("--steps 1", "--steps"),
     ("--count 0", "--count"),
-    ("--print key", "give the --seed"),
+    ("--print key", "the whole command"),
     ("--seed 1 --print key --out sheets", "either --out or --print"),
   )
 
