@@ -90,6 +90,10 @@ test "the next seed has none of this one's puzzles" with scenarios {
   })
 }
 
+test "a line's name doesn't swear" with scenarios {
+  with_tool(() => { expect not run_command("--seed 42").stdout.contains("FCK") })
+}
+
 test "--list-facts names each fact" with scenarios {
   with_tool(() => {
     expect run_command("--list-facts").stdout == """
