@@ -61,3 +61,16 @@ test "no room is left on any part of a step's arc" {
     expect not layout.board.has_room(Rect { low: pixel_at(at - 1.0), high: pixel_at(at + 1.0) })
   }
 }
+
+// Pupils read these with or without their vowels.
+const unfit_words = """
+  ARSE BJ CNT CRAP CUM DAMN DCK DIK FAG FAK FAP FART FAT FCK FECK FKN FML FU GAY KYS NAZI NGR SEX SHT
+  TARD WANK WTF
+  """
+
+test "no order of any letters spells a word that's unfit for a classroom" {
+  expect unfit_words.words().filter(word => word.bytes.all(byte => letters.bytes.has(byte))) == []
+}
+
+// The wording sorts names by their points.
+expect letters.bytes.is_sorted()
