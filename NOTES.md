@@ -29,6 +29,7 @@
 - A ticked side has no other point along it, and lines meet only at lettered points. No bend is
   less than 10° from straight. The question names each square that was attached, and each line
   through three points or more.
+- Points are lettered from ABCDEFHLNQRVWYZ, to keep rude words out of names, so a figure has at most 15.
 - A puzzle has one to five givens. The key uses them all, and the permitted facts find none of them
   from the others. Neither x nor a given is a right angle, or has a line through it.
 - A figure is also crowded if an angle's label is nearer to another marked corner than to its own,

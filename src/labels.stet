@@ -8,9 +8,9 @@ import ./drawings { Drawing }
 import ./figures { Figure }
 import ./plane { Position, Segment }
 
-// I and O look like digits, and X like the missing angle. The others that are left out would let an
-// angle's name spell something that doesn't belong in a classroom.
-const letters = "ABCDEFHKLMNQTVYZ"
+// I and O look like digits, and X like the missing angle. The others that are left out would let a
+// name spell something that doesn't belong in a classroom.
+const letters = "ABCDEFHLNQRVWYZ"
 
 pub fn letter(point: Point) -> Str { letters[point..point + 1] }
 

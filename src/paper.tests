@@ -51,7 +51,7 @@ pub fn Paper.new(svg: Str) -> Paper {
 fn read_writing(element: Str, before: Str, figure: Str) -> Writing {
   (text, class) = (between(element, ">", "<"), attribute(element, "class"))
   styled = if element.contains(" font-size=") { element } else { figure }
-  widest = if class == "letter" { "M" } else { text[..] }
+  widest = if class == "letter" { "W" } else { text[..] }
   ems = vec2(width_in_ems(widest), if text == "x" { 0.46 } else { 0.72 })
 
   var half_size = ems * number_in(attribute(styled, "font-size")) / 2
@@ -75,6 +75,7 @@ table thousandths_wide(character: Char) -> Int {
   'r' or '(' or ')' or '-'              => 333
   '°'                                   => 400
   'c' or 'k' or 's' or 'v' or 'x'..='z' => 500
+  'W'                                   => 944
   'm' or 'M' or 'Q'                     => 833
   'w' or 'A'..='Z'                      => 722
   'a'..='z' or '0'..='9'                => 556
