@@ -42,9 +42,11 @@ line's direction as it's recorded, and don't promise that the search finds anyth
 - No two of them have both the same sizes for their givens and the same answer, so none is a copy.
 - Neither x nor a given is a right angle, or has a line from its corner running through it.
 - No other whole number for x agrees with the givens and with the sums in the key.
+- A figure has as many letters as points, as many sizes as givens, one x, and as many step numbers as
+  there are steps before x. That each says the right thing in the right place is only tested.
 - To the nearest pixel, the room that's reserved for a label is on the picture, and touches no other
-  label's room and none of the figure's lines, ticks, arrows or right-angle marks. That no label is
-  missing, that the text fits its room, and that it clears the arcs, is only tested.
+  label's room and none of the figure's lines, ticks, arrows or right-angle marks. That the text fits
+  its room, and that it clears the arcs, is only tested.
 
 **Checked on every run.** The solver only proposes a key. It's proved that none gets past these
 checks, and the command stops if one fails:

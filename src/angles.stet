@@ -22,6 +22,9 @@ pub fn Angle.degrees(self) -> Int {
 
 // Whether a ray from the vertex runs strictly between the two arms.
 pub fn Angle.contains(self, direction: Direction) -> Bool {
+  claim result
+    == if @from <= @to { @from < direction < @to } else { direction > @from or direction < @to }
+
   0 < (direction - @from).floor_mod(360) < @degrees()
 }
 

@@ -38,9 +38,37 @@ pub spec fn are_readable(labels: [Label], drawing: Drawing) -> Bool {
   }
 }
 
+// There are as many labels of each kind as there are points, givens, x's and steps before the last.
+pub spec fn are_complete(labels: [Label], figure: Figure, chain: Chain) -> Bool {
+  has_counts(labels, chain.givens.size, 1, figure.positions.size, chain.steps.size - 1)
+}
+
+spec fn has_counts(labels: [Label], givens: Int, targets: Int, points: Int, steps: Int) -> Bool {
+  count_of(:given, labels) == givens
+    and count_of(:target, labels) == targets
+    and count_of(:letter, labels) == points
+    and count_of(:step, labels) == steps
+}
+
+spec fn count_of(role: Role, labels: [Label]) -> Int { labels.count(label => label.role == role) }
+
+spec fn is_inked(drawing: Drawing, board: Board) -> Bool {
+  figure = drawing.figure
+  (every edge in figure.edges { board.strokes.has(stroke_of(figure.segment(edge))) })
+    and every mark in drawing.marks { board.strokes.has(stroke_of(mark)) }
+}
+
+// Whether one label of this kind was added, and none of any other.
+spec fn gained(role: Role, before: [Label], after: [Label]) -> Bool {
+  every other: Role {
+    count_of(other, after) == count_of(other, before) + Int(other == role)
+  }
+}
+
 // The labels with the least freedom choose first.
 pub fn arrange(drawing: Drawing, chain: Chain) -> List<Label> {
   claim if succeeds { are_readable(result, drawing) }
+  claim if succeeds { are_complete(result, drawing.figure, chain) }
 
   figure = drawing.figure
   if figure.positions.size > letters.size { fail Crowded {} }
@@ -48,12 +76,29 @@ pub fn arrange(drawing: Drawing, chain: Chain) -> List<Label> {
   ink = figure.edges.map(edge => figure.segment(edge)) + drawing.marks
   if not layout.board.draw(ink.map(stroke_of)) { panic("there are no labels yet") }
 
-  for given in chain.givens { layout.label_angle(given, :given, "{given.degrees()}°") }
+  for at, given in chain.givens {
+    invariant is_inked(drawing, layout.board)
+    invariant has_counts(layout.labels, at, 0, 0, 0)
+
+    layout.label_angle(given, :given, "{given.degrees()}°")
+  }
+
   layout.label_angle(chain.target(), :target, "x")
   if has_stray_label(layout.labels) { fail Crowded {} }
 
-  for point in 0..figure.positions.size { layout.label_point(point, chain) }
-  for at, step in chain.steps[..chain.steps.size - 1] { layout.number_step(step.angle, at + 1) }
+  for point in 0..figure.positions.size {
+    invariant is_inked(drawing, layout.board)
+    invariant has_counts(layout.labels, chain.givens.size, 1, point, 0)
+
+    layout.label_point(point, chain)
+  }
+
+  for at, step in chain.steps[..chain.steps.size - 1] {
+    invariant is_inked(drawing, layout.board)
+    invariant has_counts(layout.labels, chain.givens.size, 1, figure.positions.size, at)
+
+    layout.number_step(step.angle, at + 1)
+  }
 
   layout.labels
 }
@@ -75,6 +120,8 @@ type Layout { figure: read Figure, board: Board, labels: List<Label> = [] }
 
 // Puts the label just outside its arc. In a narrow angle, both move outward until there's room.
 fn Layout.label_angle(edit self, angle: Angle, role: Role, text: Str) {
+  claim if succeeds { gained(role, old @labels, @labels) }
+
   vertex = @figure.positions[angle.vertex]
   max_radius = min(@room_for_arc(angle, 0.4), 46.0)
   for distance in 28..90 by 2 {
@@ -90,6 +137,8 @@ fn Layout.label_angle(edit self, angle: Angle, role: Role, text: Str) {
 }
 
 fn Layout.label_point(edit self, point: Point, chain: Chain) {
+  claim if succeeds { gained(:letter, old @labels, @labels) }
+
   position = @figure.positions[point]
   for outward in @ways_out(point, chain) {
     for distance in 13..32 by 2 {
@@ -116,6 +165,8 @@ fn Layout.ways_out(self, point: Point, chain: Chain) -> List<Position> {
 
 // The number sits on its arc, because the angle may have other lines and arcs inside it.
 fn Layout.number_step(edit self, angle: Angle, number: Int) {
+  claim if succeeds { gained(:step, old @labels, @labels) }
+
   center = @figure.positions[angle.vertex]
   neighbors = @labels.filter_map(label => label.arc).filter(arc => arc.angle.vertex == angle.vertex)
   max_radius = @room_for_arc(angle, 0.75)
@@ -160,6 +211,12 @@ fn Layout.is_in_sight(self, start: Position, end: Position) -> Bool {
 
 // Adds the label and its arc, if there's room for both.
 fn Layout.add(edit self, take label: Label) -> Bool {
+  claim if result {
+    gained(old label.role, old @labels, @labels)
+  } else {
+    identical(@labels, old @labels)
+  }
+
   rect = label.rect()
   if not @board.has_room(rect) { return false }
   if label.arc is some(arc) {

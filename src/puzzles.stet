@@ -37,6 +37,7 @@ spec fn is_plain(angle: Angle, figure: Figure) -> Bool {
 
 pub spec fn is_readable(puzzle: Puzzle) -> Bool {
   labels.are_readable(puzzle.labels, puzzle.drawing)
+    and labels.are_complete(puzzle.labels, puzzle.drawing.figure, puzzle.chain)
 }
 
 // However a copy is turned, lettered or added to, it gives the same sizes and has the same answer.
