@@ -5,6 +5,15 @@
   are to scale, and the question asks for a reason at each step.
 - Is adding two adjacent angles a fact that a class has to have covered? Here it is (`adjacent`), so
   a key never uses it unless it's permitted.
+- Must a seed make the same sheet in every version? It doesn't, and a sheet doesn't name its version,
+  so a key that's printed after an update may not match. The foot could name the version.
+- Is reading 90° from a square's corner a deduction, when that corner has the right-angle mark? Here
+  it is. About one key in seven has such a step, even some with only two. They could be rebuilt.
+- Does `alternate` include the angles outside the parallels? Here it doesn't. A class that knows
+  those can shorten about one key in 120.
+- Should saving a seed again with other options replace the earlier sheet? It does, without asking.
+  It could refuse, or put the options in the files' names.
+- Should more than six puzzles be split into pages? A sheet is one SVG, however long.
 
 ## Rules that must always hold
 1. Every given and derived angle is a whole number of degrees, and is the angle that's drawn.

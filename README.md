@@ -29,6 +29,8 @@ key, or `--print text`:
 
     chase --seed 2027 --steps 4 --count 1 --facts all
 
+Another version of `chase` may make other puzzles from a seed, so keep the keys that `--out` saves.
+
 With every fact, puzzles of 2 to 10 steps are easy to find. Fewer facts allow fewer steps. If the
 search gives up, which can take some seconds, the command says so, saves nothing and exits with 1. It
 exits with 2 for a wrong option, and with 3 if it can't write.

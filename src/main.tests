@@ -135,6 +135,27 @@ test "each run is fresh, and the command at its foot repeats it" with scenarios 
   })
 }
 
+// If this changes, the command on a worksheet that's been printed may no longer give its key.
+test "a seed still makes the puzzle in the README" with scenarios {
+  with_tool(() => {
+    expect run_command("--seed 2027 --count 1 --print text").stdout == """
+      Puzzle 1: x = 135°
+      Given ∠ACB = 41° and ∠EAH = 37°.
+       1. ∠BAC = 180° − 41° − 41° = 98°
+          Base angles of an isosceles triangle are equal (AB = AC). Angles in a triangle add up to 180°.
+       2. ∠DAE = ∠BAC = 98°
+          Vertically opposite angles are equal.
+       3. ∠AED = ∠EAH = 37°
+          Alternate angles on parallel lines are equal (AH ∥ DE).
+       4. x = ∠EDF = 37° + 98° = 135°
+          An exterior angle of a triangle is the sum of the two opposite interior angles (ADE).
+
+      chase --seed 2027 --steps 4 --count 1 --facts all
+
+      """
+  })
+}
+
 test "the advice on printing a key leads to the worksheet's own key" with scenarios {
   with_tool(() => {
     expect run_command("--print {each("key", "text")}").stderr
