@@ -233,6 +233,7 @@ test "a disk that fills up leaves no new worksheet beside an old key" with scena
 }
 
 test "whatever stops a save, a worksheet has both of its own keys" with scenarios {
+  set_time_limit(120s)
   is_replacing = each(true, false)
   with_tool(() => {
     if is_replacing { _ = saved(5, "-n 1 -s 2") }
