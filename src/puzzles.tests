@@ -24,6 +24,27 @@ test "a puzzle that a concave quadrilateral solves in four steps isn't set for s
   expect puzzle.likeness() != Likeness { givens: [51, 99, 163], answer: 31 }
 }
 
+test "a puzzle isn't set if a given cancels in its key" {
+  (seed, number, step_count, names, once_set) = each(
+    (33, 4, 6, "all", Likeness { givens: [93], answer: 120 }),
+    (0, 0, 3, "triangle,exterior,equilateral,square", Likeness { givens: [32], answer: 60 }),
+    (582091024, 4, 6, "all", Likeness { givens: [22, 53], answer: 38 }),
+  )
+
+  var rng = random.stream(seed, number)
+  syllabus = Syllabus.read(names) else panic("these are facts")
+  puzzle = make(syllabus, step_count, edit rng) else panic("these facts have a puzzle")
+  expect puzzle.likeness() != once_set
+}
+
+// The key has x = 360° − 30° − 111° − 30° − 150°, where nothing cancels.
+test "a puzzle isn't set if a longer way than its key does without a given" {
+  var rng = random.stream(2, 0)
+  syllabus = Syllabus { facts: [:point, :vertical, :alternate, :corresponding] }
+  puzzle = make(syllabus, 3, edit rng) else panic("these facts have a puzzle")
+  expect puzzle.likeness() != Likeness { givens: [30, 111, 150], answer: 39 }
+}
+
 test "facts that lead nowhere make no puzzle" {
   var rng = random.new(1)
   expect make(Syllabus { facts: [:square] }, 2, edit rng) is none
