@@ -78,6 +78,25 @@ fn Chain.knows(self, angle: Angle) -> Bool {
   @givens.has(angle) or @steps.any(step => step.angle == angle)
 }
 
+// Leave this given out, and the others and the chain's sums allow a different last angle.
+pub spec fn matters(given: Angle, chain: Chain) -> Bool {
+  any shifts: Shifts { changes_the_answer(shifts, given, chain) }
+}
+
+spec fn changes_the_answer(shifts: Shifts, given: Angle, chain: Chain) -> Bool {
+  last = chain.steps.last() else return false
+  shifts.of(last.angle) != 0
+    and (every other in chain.givens { other == given or shifts.of(other) == 0 })
+    and every step in chain.steps {
+      adds_up(step.relation, angle => angle.degrees() + shifts.of(angle))
+    }
+}
+
+// How many degrees some angles grow by. The rest stay as they are.
+data Shifts { by_angle: Map<Angle, Int> }
+
+fn Shifts.of(self, angle: Angle) -> Int { @by_angle.get(angle) else 0 }
+
 // A pupil who is right can't disagree with the key. Whatever sizes they give the angles, if those
 // match the givens and obey the relations that the chain cites, they match each angle that it
 // finds.

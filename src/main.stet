@@ -42,6 +42,7 @@ fn make_batch(options: Options, seed: Seed) -> Batch {
     every puzzle in result.puzzles {
       puzzles.is_as_asked(puzzle, asked, options.steps)
         and puzzles.is_fair(puzzle)
+        and puzzles.needs_every_given(puzzle)
         and puzzles.is_readable(puzzle)
     }
   }

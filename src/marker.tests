@@ -38,22 +38,30 @@ fn measurements(figure: Paper) -> List<List<Int>> {
   )
 }
 
-// There's no shorter way to x, and no given can be found from the others.
+// There's no shorter way to x. With a given left out, the others lead neither to it nor to x.
 fn mark_difficulty(figure: Paper, pupil: Pupil, step_count: Int) {
   givens = figure.arced("given")
   expect 1 <= givens.size <= 5
-  expect pupil.fewest_steps(figure.arced("target")[0], givens) == step_count
+  target = figure.arced("target")[0]
+  expect pupil.fewest_steps(target, givens) == step_count
   for given in givens {
-    expect pupil.fewest_steps(given, givens.filter(other => other != given)) is none
+    others = givens.filter(other => other != given)
+    expect pupil.fewest_steps(given, others) is none
+    expect pupil.fewest_steps(target, others) is none
   }
 }
 
-// `used` has the known angles that a step has gone on from.
+// An angle that's written with a letter for each given, as in 90° − a/2 + b. This has each letter's
+// multiple. Keys only divide by two, so floats are exact.
+type Formula = List<F64>
+
+// Each known angle has a formula. `used` has those that a step has gone on from.
 type Marker {
   sheet: Paper,
   question: Text,
   links: List<Link>,
   known: List<Corner>,
+  formulas: List<Formula>,
   used: List<Corner> = [],
 }
 
@@ -72,6 +80,7 @@ fn mark_key(puzzle: PrintedPuzzle, links: [Link]) -> List<Text> {
     question: puzzle.question,
     links,
     known: givens.map(given => given.1),
+    formulas: givens.map(given => givens.map(other => if other == given { 1.0 } else { 0.0 })),
   }
 
   var cited = List<Text>()
@@ -82,6 +91,7 @@ fn mark_key(puzzle: PrintedPuzzle, links: [Link]) -> List<Text> {
 
   answer = marker.known[marker.known.size - 1]
   expect marker.known.filter(corner => not marker.used.has(corner)) == [answer]
+  expect marker.formula(answer).all(multiple => multiple != 0.0)
   expect sheet.labeled("target") == [("x", answer)]
   expect puzzle.answer == "x = {answer.degrees()}°"
   expect sheet.arced("target") == [answer] and sheet.arced("given") == givens.map(given => given.1)
@@ -116,9 +126,42 @@ fn Marker.mark_step(edit self, working: Str, reason: Str) -> List<Text> {
 
   grounds = @links.filter(link => link.facts == facts and @completes(link.corners, found))
   expect not grounds.is_empty()
-  for link in grounds { @used += link.corners.filter(corner => corner != found) }
+  sources = grounds.map(link => link.corners.filter(corner => corner != found))
+  for corners in sources { @used += corners }
+  @formulas.push(@in_letters(sides[1], sources))
   @known.push(found)
   facts
+}
+
+fn Marker.formula(self, corner: Corner) -> Formula {
+  @formulas[@known.find(corner) else panic("the angle is known")]
+}
+
+// Works a printed sum with letters. Apart from a total such as 180°, its numbers have to be the
+// sizes of one of these sets of known angles.
+fn Marker.in_letters(self, sum: Str, sources: [List<Corner>]) -> Formula {
+  if sum.strip_prefix("∠") is some(name) { return @formula(@sheet.angle(name)) }
+  var formula = List.filled(@formulas[0].size, 0.0)
+  terms = numbers(sum)
+  if terms.size == 1 { return formula }
+
+  sizes = Set.of(terms.filter(term => term < 180))
+  corners = sources.first_where(source => Set.of(source.map(corner => corner.degrees())) == sizes)
+    else panic("the sum is about angles that its fact relates")
+  divisor = if sum.ends_with("÷ 2") { 2 } else { 1 }
+  for at, term in terms {
+    sign = if at == 0 or sum.has('+') { 1.0 } else { -1.0 }
+
+    // Angles of one size share the terms that have it.
+    meant = corners.filter(corner => corner.degrees() == term)
+    for corner in meant {
+      for letter, multiple in @formula(corner) {
+        formula[letter] += sign * multiple / F64(divisor * meant.size)
+      }
+    }
+  }
+
+  formula
 }
 
 const keywords: List<(Text, Text)> = [

@@ -35,6 +35,10 @@ spec fn is_plain(angle: Angle, figure: Figure) -> Bool {
   angle.degrees() != 90 and figure.leaves_whole(angle)
 }
 
+pub spec fn needs_every_given(puzzle: Puzzle) -> Bool {
+  every given in puzzle.chain.givens { chains.matters(given, puzzle.chain) }
+}
+
 pub spec fn is_readable(puzzle: Puzzle) -> Bool {
   labels.are_readable(puzzle.labels, puzzle.drawing)
     and labels.are_complete(puzzle.labels, puzzle.drawing.figure, puzzle.chain)
@@ -83,6 +87,7 @@ pub fn make(
 ) -> Puzzle? {
   claim if result is some(puzzle) { is_as_asked(puzzle, syllabus, step_count) }
   claim if result is some(puzzle) { is_fair(puzzle) }
+  claim if result is some(puzzle) { needs_every_given(puzzle) }
   claim if result is some(puzzle) { is_readable(puzzle) }
   claim if result is some(puzzle) { not taken.has(puzzle.likeness()) }
 
@@ -105,6 +110,7 @@ type Search {
     puzzle.chain.syllabus == @syllabus and puzzle.chain.steps.size == @step_count
   }
   claim if @best is some(puzzle) { is_fair(puzzle) }
+  claim if @best is some(puzzle) { needs_every_given(puzzle) }
   claim if @best is some(puzzle) { is_readable(puzzle) }
   claim if @best is some(puzzle) { not @taken.has(puzzle.likeness()) }
 

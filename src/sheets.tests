@@ -62,6 +62,16 @@ test "a class that knows the angles around a point finds no shorter way" {
   _ = marked(each(0..10), Syllabus { facts: [:point, other] }, 5)
 }
 
+// Without `line`, givens on a straight line seem unrelated, so a spare one needn't cancel.
+test "a class that doesn't know the angles on a line needs every given" {
+  more = each([Fact.alternate, Fact.corresponding], [Fact.triangle, Fact.quadrilateral])
+  _ = marked(each(0..10), Syllabus { facts: [Fact.point, Fact.vertical] + more }, 3)
+}
+
+test "a class that knows some fixed angles gets no given that cancels" {
+  _ = marked(each(0..10), Syllabus { facts: [:triangle, :exterior, :equilateral, :square] }, 3)
+}
+
 test "a class that only knows the triangle's sum gets triangles that share a corner" {
   expect marked(each(0..5), Syllabus { facts: [:triangle] }, 2) == ["triangle", "triangle"]
 }
