@@ -25,6 +25,8 @@
 6. I can read every label: none touches another label or a line, or runs off the picture.
 7. No puzzle comes twice on a sheet, even turned, flipped, relettered or with spare lines added.
 8. A saved worksheet has its own two keys beside it, and never another sheet's.
+9. The answer depends on every given. With a letter for each given, the key's sums leave every letter
+   in x. With any one left out, the permitted facts don't find x in any number of steps.
 
 ## Other rules
 - A step finds one angle by one fact, even if that's just a square's 90°. The exception goes between
@@ -39,8 +41,7 @@
   less than 10° from straight. The question names each square that was attached, and each line
   through three points or more.
 - Points are lettered from ABCDEFHLNQRVWYZ, to keep rude words out of names, so a figure has at most 15.
-- A puzzle has one to five givens. The key uses them all, and the permitted facts find none of them
-  from the others. Neither x nor a given is a right angle, or has a line through it.
+- A puzzle has one to five givens. Neither x nor a given is a right angle, or has a line through it.
 - A figure is also crowded if an angle's label is nearer to another marked corner than to its own,
   or if the key's step numbers don't fit. A step's number sits on its own arc.
 - Two puzzles count as the same if their givens and their x have the same sizes, whatever their

@@ -56,6 +56,7 @@ checks, and the command stops if one fails:
 - Each step's sum is true of the figure's whole-degree angles, and uses only the givens and earlier
   steps.
 - The key has as many steps as you asked for.
+- No given cancels. Leave any one out, and the others and the key's sums allow a different x.
 
 **Only tested.** A marker that shares no code with the program reads whole printed sheets and both
 keys, and measures the figures. It checks that:
@@ -64,8 +65,9 @@ keys, and measures the figures. It checks that:
 - The equal sides and parallel lines that a key relies on are marked, and every mark and all
   that the question says is true.
 - The illustrated key says what the plain one does, and each step's number is on that step's arc.
-- There's no shorter way to x, even by reflex angles, and no given is idle or follows from the others.
-  The command searches for a shorter way too, but that search isn't proved. The marker finds the
+- When the printed sums are worked with a letter for each given, every letter is still in x.
+- There's no shorter way to x, even by reflex angles, and no way of any length that leaves out a given.
+  The command searches for those too, but its searches aren't proved. The marker finds the
   relations afresh from the picture, and works the puzzle itself.
 
 It's also only tested that a larger `--count` just adds puzzles, and that a saved worksheet has its

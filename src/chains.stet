@@ -97,6 +97,41 @@ data Shifts { by_angle: Map<Angle, Int> }
 
 fn Shifts.of(self, angle: Angle) -> Int { @by_angle.get(angle) else 0 }
 
+// Whether this given's letter is still in the last angle, once the sums are simplified.
+pub fn Chain.depends_on(self, given: Angle) -> Bool {
+  claim if result { matters(given, self) }
+
+  shifts = @shifts_from(given)
+  fits = @givens.all(other => other == given or shifts.of(other) == 0)
+    and @steps.all(step => excess(step.relation, angle => shifts.of(angle)) == 0)
+  if not fits {
+    panic("each step finds a new angle, so it leaves the earlier sums true")
+  }
+
+  shifts.of(@target()) != 0
+}
+
+// Moves one given, and follows that through the sums. Each angle's shift is then in proportion to
+// how much of the given's letter it has.
+fn Chain.shifts_from(self, given: Angle) -> Shifts {
+  var shifts = Shifts { by_angle: Map.of_pairs([(given, 1)]) }
+  for step in @steps {
+    to_cancel = excess(step.relation, angle => shifts.of(angle))
+    shares = excess(step.relation, angle => Int(angle == step.angle))
+
+    // Scaling the others, in place of dividing this one, keeps them all whole.
+    for _, edit shift in shifts.by_angle { shift *= shares }
+    shifts.by_angle[step.angle] = -to_cancel
+  }
+
+  shifts
+}
+
+// Returns how much more the relation's parts grow than its total does.
+fn excess(relation: Relation, shift: fn(Angle) -> Int) -> Int {
+  relation.parts.sum(shift) - if relation.total is :angle(whole) { shift(whole) } else { 0 }
+}
+
 // A pupil who is right can't disagree with the key. Whatever sizes they give the angles, if those
 // match the givens and obey the relations that the chain cites, they match each angle that it
 // finds.

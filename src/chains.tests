@@ -29,3 +29,22 @@ test "an angle can't be found from itself" {
   relation = Relation { reason: :vertical, parts: [acute], total: :angle(acute) }
   expect not chain.add(Step { relation, angle: acute })
 }
+
+// The base angle is 90° − a/2, where a is the apex. Two of those cancel the apex, and one doesn't.
+test "a given counts if half of it is left, and not if its halves cancel it" {
+  apex = Angle { vertex: 0, from: 0, to: 80 }
+  beside_apex = Angle { vertex: 0, from: 80, to: 180 }
+  straight = Angle { vertex: 0, from: 0, to: 180 }
+  sums: List<(List<Angle>, relations.Total, Angle, Bool)> = [
+    ([apex, acute, acute], :degrees(180), acute, true),
+    ([apex, acute], :angle(obtuse), obtuse, true),
+    ([acute, acute], :angle(beside_apex), beside_apex, true),
+    ([apex, beside_apex], :angle(straight), straight, false),
+  ]
+
+  var chain = Chain(Syllabus.everything(), [apex])
+  for (parts, total, angle, has_apex) in sums {
+    expect chain.add(Step { relation: Relation { reason: :adjacent, parts, total }, angle })
+    expect chain.depends_on(apex) == has_apex
+  }
+}

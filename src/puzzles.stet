@@ -133,24 +133,33 @@ fn Search.try_givens(edit self, drawing: Drawing, edit rng: Rng) {
     givens = choose_givens(solver, markable, rng.between(1, min(@step_count, 4) + 1), edit rng)
     for chain in solver.chains(givens, @step_count) {
       if chain.givens.is_empty() or not markable.has(chain.target()) { continue }
-      if @best is some(best) and merit(chain, figure) <= merit(best.chain, best.drawing.figure) {
-        continue
-      }
-
-      if @taken.has(likeness_of(chain)) { continue }
-      placed = labels.arrange(drawing, chain) catch labels.Crowded {} { continue }
-      if not is_easier_than_its_key(chain, figure) {
-        @best = Puzzle { drawing, chain, labels: placed }
-      }
+      @consider(chain, drawing)
     }
   }
 }
 
-// Whether a pupil could find x in fewer steps, or do without a given. They may use angles that no
-// key would.
+// Keeps this puzzle if it's the best so far, and is fit to set. The slowest tests come last.
+fn Search.consider(edit self, chain: Chain, drawing: Drawing) {
+  proved require chain.syllabus == @syllabus and chain.steps.size == @step_count
+  proved require is_fair(Puzzle { drawing, chain, labels: [] })
+
+  figure = drawing.figure
+  if @best is some(best) and merit(chain, figure) <= merit(best.chain, best.drawing.figure) {
+    return
+  }
+
+  if @taken.has(likeness_of(chain)) { return }
+  if not chain.givens.all(given => chain.depends_on(given)) { return }
+  placed = labels.arrange(drawing, chain) catch labels.Crowded {} { return }
+  if not is_easier_than_its_key(chain, figure) { @best = Puzzle { drawing, chain, labels: placed } }
+}
+
+// Whether a pupil could find x in fewer steps, or in any number without one of the givens. They may
+// use angles that no key would.
 fn is_easier_than_its_key(chain: Chain, figure: Figure) -> Bool {
   pupil = Solver(survey.all_relations_in(figure), chain.syllabus)
-  chain.givens.any(given => pupil.can_find(given, chain.givens.filter(other => other != given)))
+  target = chain.target()
+  chain.givens.any(given => pupil.can_find(target, chain.givens.filter(other => other != given)))
     or pupil.has_shortcut(chain)
 }
 
