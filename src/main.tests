@@ -9,6 +9,10 @@ fn with_tool(scene: fn()) { scenarios.run(main, autostart: false, scene) }
 // Runs the command with this seed and these options, and returns what it saved.
 fn saved(seed: Seed, options: Str) -> Printout {
   expect run_command("--seed {seed} --out sheets {options}").exit_code == 0
+  printout_of(seed)
+}
+
+fn printout_of(seed: Seed) -> Printout {
   Printout {
     worksheet: read_file("sheets/{seed}-worksheet.svg") else panic("it was saved"),
     illustrated_key: read_file("sheets/{seed}-key.svg") else panic("it was saved"),
@@ -211,6 +215,20 @@ test "a folder that can't be made is reported" with scenarios {
   with_tool(() => {
     write_file("taken", "a file")
     expect run_command("-n 1 --out taken").exit_code == 3
+  })
+}
+
+test "saving a seed again with other steps keeps the first class's sheet" with scenarios {
+  with_tool(() => {
+    first = saved(7, "--steps 3")
+    outcome = run_command("--seed 7 --steps 5 --out sheets")
+    expect outcome.exit_code == 3 and outcome.stdout == ""
+    expect outcome.stderr.contains("7-worksheet.svg")
+    expect printout_of(7) == first
+
+    expect run_command("--seed 7 --steps 3 --count 6 --facts all --out sheets")
+      == CommandResult { stdout: "Saved 7-worksheet.svg, 7-key.svg and 7-key.txt.\n" }
+    expect printout_of(7) == first
   })
 }
 
