@@ -6,6 +6,9 @@ import ./facts { Syllabus }
 import ./puzzles { Likeness, Puzzle, StepCount }
 import ./sheets { Batch }
 
+// No file is ever changed or removed, since save_new only takes a name that's free.
+claim never uses files except [files.read, io.make_folders, io.lock, io.save_new]
+
 type PuzzleCount = Int where it >= 1
 type Seed = Int where it >= 0
 type Output = worksheet | key | text

@@ -234,6 +234,41 @@ test "saving a seed again with other steps keeps the first class's sheet" with s
 
 const saved_names: List<Text> = ["sheets/5-worksheet.svg", "sheets/5-key.svg", "sheets/5-key.txt"]
 
+// Returns what each of seed 5's files should hold.
+fn printed(options: Str) -> List<Text> {
+  Output.all.map(output => run_command("--seed 5 {options} --print {output.name}").stdout)
+}
+
+fn refusal(name: Str) -> CommandResult {
+  CommandResult {
+    exit_code: 3,
+    stderr: "chase: {name.trim_prefix("sheets/")} is already there and differs, so nothing was saved. Try another folder or seed.\n",
+  }
+}
+
+test "a save adds the missing files, or else names the first that differs" with scenarios {
+  set_time_limit(120s)
+  with_tool(() => {
+    wanted = printed("-n 1 -s 2")
+    var found = List<Text?>()
+    for at, name in saved_names {
+      own = wanted[at]
+      choices: List<Text?> = [none, own, own.replace("seed 5", "seed 6"), "", "{own}Hard!"]
+      found.push(choices[each(0..choices.size)])
+      if found[at] is some(text) { write_file(name, text) }
+    }
+
+    outcome = run_command("--seed 5 -n 1 -s 2 --out sheets")
+    if [0, 1, 2].find_where(at => found[at] is some(text) and text != wanted[at]) is some(first) {
+      expect outcome == refusal(saved_names[first])
+      expect saved_names.map(name => read_file(name)) == found
+    } else {
+      expect outcome == CommandResult { stdout: "Saved 5-worksheet.svg, 5-key.svg and 5-key.txt.\n" }
+      expect saved_names.filter_map(name => read_file(name)) == wanted
+    }
+  })
+}
+
 // Returns the different commands that are at the foot of seed 5's saved files.
 fn saved_recipes() -> List<Text> {
   files = saved_names.filter_map(name => read_file(name))
