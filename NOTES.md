@@ -11,8 +11,6 @@
   it is. About one key in seven has such a step, even some with only two. They could be rebuilt.
 - Does `alternate` include the angles outside the parallels? Here it doesn't. A class that knows
   those can shorten about one key in 120.
-- Should saving a seed again with other options replace the earlier sheet? It does, without asking.
-  It could refuse, or put the options in the files' names.
 - Should more than six puzzles be split into pages? A sheet is one SVG, however long.
 
 ## Rules that must always hold
@@ -27,6 +25,7 @@
 8. A saved worksheet has its own two keys beside it, and never another sheet's.
 9. The answer depends on every given. With a letter for each given, the key's sums leave every letter
    in x. With any one left out, the permitted facts don't find x in any number of steps.
+10. Saving never changes or removes a worksheet or key that's already there.
 
 ## Other rules
 - A step finds one angle by one fact, even if that's just a square's 90°. The exception goes between
@@ -48,5 +47,6 @@
   figures. If too few different ones are found, nothing is printed or saved.
 - A puzzle depends on the seed, its number, the facts and the steps, so a larger `--count` only adds
   puzzles.
-- Saving the same seed in the same folder replaces its three files, whatever the other options. A save
-  that fails or is stopped may leave keys and no worksheet.
+- A saved file differs if any byte does, even in the command at its foot. A refusal names the first of
+  the worksheet, the illustrated key and the plain key that differs.
+- A save that fails or is stopped may leave keys and no worksheet. The same command finishes it.

@@ -31,12 +31,16 @@ key, or `--print text`:
 
 Another version of `chase` may make other puzzles from a seed, so keep the keys that `--out` saves.
 
+`--out` never replaces a file. If one of the seed's three files is already there and differs, it
+saves nothing, so choose another folder or seed. Saving the very same sheet again restores any file
+that's missing.
+
 With every fact, puzzles of 2 to 10 steps are easy to find. Fewer facts allow fewer steps. If the
 search gives up, which can take some seconds, the command says so, saves nothing and exits with 1. It
-exits with 2 for a wrong option, and with 3 if it can't write.
+exits with 2 for a wrong option, and with 3 if it can't write or a file is in the way.
 
 ## How sure it is
-The proofs are about the puzzles that the command has made, before it prints them. They take each
+The proofs about puzzles cover those that the command has made, before it prints them. They take each
 line's direction as it's recorded, and don't promise that the search finds anything.
 
 **Proved:**
@@ -49,6 +53,8 @@ line's direction as it's recorded, and don't promise that the search finds anyth
 - To the nearest pixel, the room that's reserved for a label is on the picture, and touches no other
   label's room and none of the figure's lines, ticks, arrows or right-angle marks. That the text fits
   its room, and that it clears the arcs, is only tested.
+- The command only writes a file by a call that needs its name to be free, and never removes one. A
+  save that's refused has written nothing. Spotting the file that differs is only tested.
 
 **Checked on every run.** The solver only proposes a key. It's proved that none gets past these
 checks, and the command stops if one fails:

@@ -76,21 +76,40 @@ fn make_batch(options: Options, seed: Seed) -> Batch {
   Batch { puzzles: made, recipe }
 }
 
-// The seed is in each name, so that a fresh batch doesn't replace last week's.
+// A file of this name is already there, and isn't what would be saved.
+data NameTaken { name: Text }
+
+// The seed is in each name, so that a fresh batch can go beside last week's.
 fn save(batch: Batch, folder: Path, seed: Seed) {
+  claim if fails NameTaken(_) { io.save_new never called }
+
+  files: List<(Text, Text)> = [
+    ("{seed}-worksheet.svg", batch.worksheet()),
+    ("{seed}-key.svg", batch.illustrated_key()),
+    ("{seed}-key.txt", batch.plain_key()),
+  ]
+
   io.make_folders(folder)
   _lock = io.lock("{folder}/")
+  var missing = List<(Path, Text)>()
+  for (name, text) in take files {
+    path: Path = "{folder}/{name}"
+    if not io.exists(path) {
+      missing.push((path, text))
+    } else if not holds(path, text) {
+      fail NameTaken { name }
+    }
+  }
 
-  // This seed may have been saved with other options. Wherever this stops, the files that are left
-  // belong together, and a worksheet has both of its keys.
-  worksheet: Path = "{folder}/{seed}-worksheet.svg"
-  illustrated_key: Path = "{folder}/{seed}-key.svg"
-  io.remove(worksheet)
-  io.remove(illustrated_key)
-  io.save("{folder}/{seed}-key.txt", batch.plain_key())
-  io.save(illustrated_key, batch.illustrated_key())
-  io.save(worksheet, batch.worksheet())
+  // The worksheet goes last, so that wherever this stops, it isn't left without its keys.
+  for (path, text) in reverse missing { io.save_new(path, text) }
+
   io.write_stdout("Saved {seed}-worksheet.svg, {seed}-key.svg and {seed}-key.txt.\n")
+}
+
+fn holds(path: Path, text: Str) -> Bool {
+  stat = io.stat(path) else return false  // It's a link that leads nowhere.
+  stat.kind is :file and stat.size == text.size and io.read(path) == text.bytes
 }
 
 fn run(options: Options) {
@@ -117,6 +136,10 @@ fn main() -> u8 {
       NoPuzzle(_) => io.report(
         1,
         "chase: found no readable puzzle of {options.steps} steps with those facts. Try fewer steps or more facts.",
+      )
+      NameTaken(file) => io.report(
+        3,
+        "chase: {file.name} is already there and differs, so nothing was saved. Try another folder or seed.",
       )
       io.Error(error) => io.report(3, "chase: {error}")
     }

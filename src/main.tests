@@ -7,16 +7,17 @@ import ./paper { Line, between }
 fn with_tool(scene: fn()) { scenarios.run(main, autostart: false, scene) }
 
 // Runs the command with this seed and these options, and returns what it saved.
-fn saved(seed: Seed, options: Str) -> Printout {
-  expect run_command("--seed {seed} --out sheets {options}").exit_code == 0
-  printout_of(seed)
+fn saved(seed: Seed, options: Str, folder: Str = "sheets") -> Printout {
+  expect run_command("--seed {seed} --out {folder} {options}")
+    == CommandResult { stdout: "Saved {seed}-worksheet.svg, {seed}-key.svg and {seed}-key.txt.\n" }
+  printout_of(seed, folder)
 }
 
-fn printout_of(seed: Seed) -> Printout {
+fn printout_of(seed: Seed, folder: Str = "sheets") -> Printout {
   Printout {
-    worksheet: read_file("sheets/{seed}-worksheet.svg") else panic("it was saved"),
-    illustrated_key: read_file("sheets/{seed}-key.svg") else panic("it was saved"),
-    plain_key: read_file("sheets/{seed}-key.txt") else panic("it was saved"),
+    worksheet: read_file("{folder}/{seed}-worksheet.svg") else panic("it was saved"),
+    illustrated_key: read_file("{folder}/{seed}-key.svg") else panic("it was saved"),
+    plain_key: read_file("{folder}/{seed}-key.txt") else panic("it was saved"),
   }
 }
 
@@ -82,7 +83,7 @@ test "a larger --count only adds puzzles" with scenarios {
   with_tool(() => {
     longest = saved(1, "{options} --count 7").puzzles()
     for count in [1, 4, 6] {
-      expect saved(1, "{options} --count {count}").puzzles() == longest[..count]
+      expect saved(1, "{options} --count {count}", "first-{count}").puzzles() == longest[..count]
     }
   })
 }
@@ -91,6 +92,19 @@ test "the next seed has none of this one's puzzles" with scenarios {
   with_tool(() => {
     earlier = saved(1, "--count 3").puzzles()
     expect saved(2, "--count 3").puzzles().count(puzzle => earlier.has(puzzle)) == 0
+  })
+}
+
+test "sheets that once had a given that cancels get full marks, in one folder" with scenarios {
+  with_tool(() => {
+    names = facts.Fact.all.map(fact => "{fact.name}")
+    for seed in [33, 582091024] {
+      marker.mark(saved(seed, "--steps 6"), Request {
+        facts: names,
+        step_count: 6,
+        puzzle_count: 6,
+      })
+    }
   })
 }
 
@@ -225,10 +239,7 @@ test "saving a seed again with other steps keeps the first class's sheet" with s
     expect outcome.exit_code == 3 and outcome.stdout == ""
     expect outcome.stderr.contains("7-worksheet.svg")
     expect printout_of(7) == first
-
-    expect run_command("--seed 7 --steps 3 --count 6 --facts all --out sheets")
-      == CommandResult { stdout: "Saved 7-worksheet.svg, 7-key.svg and 7-key.txt.\n" }
-    expect printout_of(7) == first
+    expect saved(7, "--steps 3 --count 6 --facts all") == first
   })
 }
 
@@ -263,44 +274,70 @@ test "a save adds the missing files, or else names the first that differs" with 
       expect outcome == refusal(saved_names[first])
       expect saved_names.map(name => read_file(name)) == found
     } else {
-      expect outcome == CommandResult { stdout: "Saved 5-worksheet.svg, 5-key.svg and 5-key.txt.\n" }
+      expect outcome
+        == CommandResult { stdout: "Saved 5-worksheet.svg, 5-key.svg and 5-key.txt.\n" }
       expect saved_names.filter_map(name => read_file(name)) == wanted
     }
   })
 }
 
-// Returns the different commands that are at the foot of seed 5's saved files.
-fn saved_recipes() -> List<Text> {
-  files = saved_names.filter_map(name => read_file(name))
-  Set.of(files.map(file => between(file, "chase --seed 5 ", " --facts"))).keys()
+test "a key that I typed myself is kept, and gets no worksheet" with scenarios {
+  with_tool(() => {
+    write_file("s/7-key.txt", "Puzzle 1: x = 50°\n")
+    expect run_command("--seed 7 --steps 3 --out s") == refusal("7-key.txt")
+    expect read_file("s/7-key.txt") == "Puzzle 1: x = 50°\n"
+    expect read_file("s/7-worksheet.svg") is none and read_file("s/7-key.svg") is none
+  })
 }
 
-test "a disk that fills up leaves no new worksheet beside an old key" with scenarios {
+test "a folder in the worksheet's place is refused before a key is saved" with scenarios {
   with_tool(() => {
-    _ = saved(5, "-n 1 -s 2")
-    room = run_command("--seed 5 -n 2 -s 3").stdout.size
-    main_host().edit_disk(disk => { disk.free_bytes = room })
+    write_file("sheets/5-worksheet.svg/notes", "mine")
+    expect run_command("--seed 5 -n 1 --out sheets") == refusal("5-worksheet.svg")
+    expect saved_names[1..].all(name => read_file(name) is none)
+  })
+}
+
+test "a disk that fills up leaves no worksheet, and a second try finishes" with scenarios {
+  with_tool(() => {
+    wanted = printed("-n 2 -s 3")
+    main_host().edit_disk(disk => { disk.free_bytes = wanted[0].size })
     expect run_command("--seed 5 -n 2 -s 3 --out sheets").exit_code == 3
-    expect saved_recipes().size <= 1
+    expect read_file("sheets/5-worksheet.svg") is none
+
+    main_host().edit_disk(disk => { disk.free_bytes = 1_000_000 })
+    _ = saved(5, "-n 2 -s 3")
+    expect saved_names.filter_map(name => read_file(name)) == wanted
   })
 }
 
 test "whatever stops a save, a worksheet has both of its own keys" with scenarios {
   set_time_limit(120s)
-  is_replacing = each(true, false)
   with_tool(() => {
-    if is_replacing { _ = saved(5, "-n 1 -s 2") }
-    outcome = simulate(() => run_command("--seed 5 -n 1 -s 3 --out sheets"))
-    expect saved_recipes().size <= 1
-    if outcome.exit_code == 0 { expect saved_recipes() == ["--steps 3 --count 1"] }
+    outcome = simulate(() => run_command("--seed 5 -n 1 -s 2 --out sheets"))
+    for at, wanted in printed("-n 1 -s 2") {
+      if read_file(saved_names[at]) is some(text) { expect text == wanted }
+    }
+
     if outcome.exit_code == 0 or read_file("sheets/5-worksheet.svg") is not none {
       expect saved_names.all(name => read_file(name) is not none)
     }
   })
 }
 
-test "two runs that save one seed at once don't mix their files" with scenarios {
+test "whatever stops a save, the sheet that was there is kept" with scenarios {
+  set_time_limit(120s)
+  step_count = each(2, 3)
   with_tool(() => {
-    scenarios.check_concurrent("--seed 5 -n 1 -s 2 --out sheets", "--seed 5 -n 1 -s 3 --out sheets")
+    first = saved(5, "-n 1 -s 2")
+    outcome = simulate(() => run_command("--seed 5 -n 1 -s {step_count} --out sheets"))
+    expect printout_of(5) == first
+    if step_count == 3 { expect outcome.exit_code != 0 }
   })
+}
+
+test "two runs that save one seed at once don't mix their files" with scenarios {
+  set_time_limit(120s)
+  second = "--seed 5 -n 1 -s {each(2, 3)} --out sheets"
+  with_tool(() => scenarios.check_concurrent("--seed 5 -n 1 -s 2 --out sheets", second))
 }
