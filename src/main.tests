@@ -191,6 +191,16 @@ test "the advice on printing a key leads to the worksheet's own key" with scenar
   })
 }
 
+test "a key that's printed with an option left out shows another code" with scenarios {
+  with_tool(() => {
+    worksheet = run_command("--seed 7 --steps 3").stdout
+    own_key = run_command("--seed 7 --steps 3 --print text").stdout
+    wrong_key = run_command("--seed 7 --print text").stdout
+    expect own_key.starts_with("Sheet ") and worksheet.contains(own_key.lines()[0])
+    expect wrong_key.starts_with("Sheet ") and not worksheet.contains(wrong_key.lines()[0])
+  })
+}
+
 test "the key cites only the facts that were named" with scenarios {
   with_tool(() => {
     key = run_command("--seed 1 --facts line,triangle --print text").stdout
