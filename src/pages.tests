@@ -29,10 +29,27 @@ pub fn PrintedPuzzle.called(self, noun: Str) -> List<Text> {
   sentence.words().filter(word => word == word.upper_ascii()).map(word => word.replace(",", ""))
 }
 
+// Returns the code, such as "Sheet 048213", which all three have to show.
+pub fn Printout.code(self) -> Text {
+  code = @plain_key.lines()[0]
+  digits = after("Sheet ", code)
+  expect digits.size == 6 and digits.bytes.all(digit => digit.is_digit())
+
+  for page in [@worksheet, @illustrated_key] {
+    texts = page.lines().filter(element => element.starts_with("<text"))
+    title_line = texts.filter(element => attribute(element, "y") == attribute(texts[0], "y"))
+    expect between(title_line[0], ">", "<").starts_with("Chase the Missing Angle")
+    expect between(title_line[1], ">", "<") == code and page.count("Sheet ") == 1
+  }
+
+  code
+}
+
 pub fn Printout.puzzles(self) -> List<PrintedPuzzle> {
   questions = panels_on(@worksheet)
   key_panels = panels_on(@illustrated_key)
-  var keys = @plain_key.split_text("\n\n").list()
+  body = after("{@code()}\n\n", @plain_key)
+  var keys = body.split_text("\n\n").list()
   recipe = (keys.pop() else panic("a key ends with its command")).trim()
   expect @worksheet.contains(">{recipe}<") and @illustrated_key.contains(">{recipe}<")
   expect keys.size == questions.size and key_panels.size == 2 * questions.size

@@ -26,19 +26,31 @@ test "six puzzles fit a page of A4" {
   expect page_width < height <= page_width * 297 / 210
 }
 
-// Prints one puzzle, has it marked, and returns the facts that its key cites.
-fn marked(seed: Int, syllabus: Syllabus, step_count: puzzles.StepCount) -> List<Text> {
-  var rng = random.new(seed)
-  puzzle = puzzles.make(syllabus, step_count, edit rng) else panic("these facts have a puzzle")
-  batch = Batch { puzzles: [puzzle], recipe: "the recipe" }
-  printout = Printout {
+fn printout_of(made: [Puzzle], recipe: Str = "the recipe") -> Printout {
+  batch = Batch { puzzles: made, recipe }
+  Printout {
     worksheet: batch.worksheet(),
     illustrated_key: batch.illustrated_key(),
     plain_key: batch.plain_key(),
   }
+}
 
+test "the code goes by the puzzles and their order, and not by the command" {
+  made = batch_of(4).puzzles
+  var sheets: List<List<Puzzle>> = made.map(puzzle => [puzzle])
+  for first in made { sheets += made.map(second => copy [first, second][..]) }
+
+  codes = sheets.map(sheet => printout_of(sheet).code())
+  expect Set.of(codes).size == sheets.size
+  expect sheets.map(sheet => printout_of(sheet, "another recipe").code()) == codes
+}
+
+// Prints one puzzle, has it marked, and returns the facts that its key cites.
+fn marked(seed: Int, syllabus: Syllabus, step_count: puzzles.StepCount) -> List<Text> {
+  var rng = random.new(seed)
+  puzzle = puzzles.make(syllabus, step_count, edit rng) else panic("these facts have a puzzle")
   names = syllabus.facts.map(fact => "{fact.name}")
-  marker.mark(printout, Request { facts: names, step_count, puzzle_count: 1 })
+  marker.mark(printout_of([puzzle]), Request { facts: names, step_count, puzzle_count: 1 })
 }
 
 test "printed keys of every length get full marks, and use every fact between them" {
