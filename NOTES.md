@@ -5,8 +5,6 @@
   are to scale, and the question asks for a reason at each step.
 - Is adding two adjacent angles a fact that a class has to have covered? Here it is (`adjacent`), so
   a key never uses it unless it's permitted.
-- Must a seed make the same sheet in every version? It doesn't, and a sheet doesn't name its version,
-  so a key that's printed after an update may not match. The foot could name the version.
 - Is reading 90° from a square's corner a deduction, when that corner has the right-angle mark? Here
   it is. About one key in seven has such a step, even some with only two. They could be rebuilt.
 - Does `alternate` include the angles outside the parallels? Here it doesn't. A class that knows
@@ -26,6 +24,7 @@
 9. The answer depends on every given. With a letter for each given, the key's sums leave every letter
    in x. With any one left out, the permitted facts don't find x in any number of steps.
 10. Saving never changes or removes a worksheet or key that's already there.
+11. A worksheet and its two keys show the same code.
 
 ## Other rules
 - A step finds one angle by one fact, even if that's just a square's 90°. The exception goes between
@@ -46,7 +45,9 @@
 - Two puzzles count as the same if their givens and their x have the same sizes, whatever their
   figures. If too few different ones are found, nothing is printed or saved.
 - A puzzle depends on the seed, its number, the facts and the steps, so a larger `--count` only adds
-  puzzles.
+  puzzles. After an update, a seed may make other puzzles.
+- A sheet's code depends on its puzzles alone: their order, figures, marks, letters, givens and x. The
+  command, the key's steps, the colors and where a label sits make no difference.
 - A saved file differs if any byte does, even in the command at its foot. A refusal names the first of
   the worksheet, the illustrated key and the plain key that differs.
 - A save that fails or is stopped may leave keys and no worksheet. The same command finishes it.

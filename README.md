@@ -16,6 +16,8 @@ Each sheet ends with the command that makes it again. Add `--print key` to that 
 key, or `--print text`:
 
     $ out/chase --seed 2027 --count 1 --print text
+    Sheet 157988
+
     Puzzle 1: x = 135°
     Given ∠ACB = 41° and ∠EAH = 37°.
      1. ∠BAC = 180° − 41° − 41° = 98°
@@ -29,7 +31,9 @@ key, or `--print text`:
 
     chase --seed 2027 --steps 4 --count 1 --facts all
 
-Another version of `chase` may make other puzzles from a seed, so keep the keys that `--out` saves.
+**Compare the codes before you mark.** A worksheet and both of its keys have the same six digits at
+the top, after "Sheet". A key with another code is for other puzzles: an option was left out, or
+another version of `chase` made them from that seed. So keep the keys that `--out` saves.
 
 `--out` never replaces a file. If one of the seed's three files is already there and differs, it
 saves nothing, so choose another folder or seed. Saving the very same sheet again restores any file
@@ -66,6 +70,7 @@ checks, and the command stops if one fails:
 
 **Only tested.** A marker that shares no code with the program reads whole printed sheets and both
 keys, and measures the figures. It checks that:
+- All three show the same code.
 - Each number has the same puzzle on all three, and the puzzles don't overlap or leave the page.
 - The drawing shows the key's angles, each reason suits its sum, and the printed working is right.
 - The equal sides and parallel lines that a key relies on are marked, and every mark and all
@@ -76,8 +81,9 @@ keys, and measures the figures. It checks that:
   The command searches for those too, but its searches aren't proved. The marker finds the
   relations afresh from the picture, and works the puzzle itself.
 
-It's also only tested that a larger `--count` just adds puzzles, and that a saved worksheet has its
-own keys despite a full disk, a kill or a second run.
+It's also only tested that a larger `--count` just adds puzzles, that the code changes with the
+puzzles and with nothing else, and that a saved worksheet has its own keys despite a full disk, a kill
+or a second run. Two different sheets share a code by chance about once in a million.
 
 ## The code
 | In src/ | Job |
@@ -87,7 +93,7 @@ own keys despite a full disk, a kill or a second run.
 | solver, chains | find steps, and check them |
 | drawings, labels, boards | fit the marks and labels, or call the figure crowded |
 | puzzles | try figures, givens and targets, and keep the best |
-| wording, pictures, sheets, main | write it all out |
+| wording, pictures, codes, sheets, main | write it all out |
 
 The marker is in the .tests files that have no module of their own, apart from `samples`: `pages` and
 `paper` read the print, `inspector` checks a figure, `textbook` finds its relations, `pupil` works

@@ -157,6 +157,8 @@ test "each run is fresh, and the command at its foot repeats it" with scenarios 
 test "a seed still makes the puzzle in the README" with scenarios {
   with_tool(() => {
     expect run_command("--seed 2027 --count 1 --print text").stdout == """
+      Sheet 157988
+
       Puzzle 1: x = 135°
       Given ∠ACB = 41° and ∠EAH = 37°.
        1. ∠BAC = 180° − 41° − 41° = 98°

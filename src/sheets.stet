@@ -2,6 +2,7 @@
 import markup
 import unicode/wrapping
 import ./boards
+import ./codes
 import ./pictures { ink }
 import ./puzzles { Puzzle }
 import ./wording
@@ -79,7 +80,7 @@ pub fn Batch.worksheet(self) -> Text {
   var body = Column { height: header_height }
   for row in cells.chunks(2) { body.add_row(row) }
 
-  page(title, "Work out the angle marked x, and give a reason for each step.", body, @recipe)
+  @page(title, "Work out the angle marked x, and give a reason for each step.", body)
 }
 
 pub fn Batch.illustrated_key(self) -> Text {
@@ -93,7 +94,7 @@ pub fn Batch.illustrated_key(self) -> Text {
     body.add_row([figure, steps_column(explanation)])
   }
 
-  page("{title}: key", "Each numbered arc is the angle that's found in that step.", body, @recipe)
+  @page("{title}: key", "Each numbered arc is the angle that's found in that step.", body)
 }
 
 fn steps_column(explanation: wording.Explanation) -> Column {
@@ -110,7 +111,7 @@ fn steps_column(explanation: wording.Explanation) -> Column {
 }
 
 pub fn Batch.plain_key(self) -> Text {
-  var text = ""
+  var text = "{@name()}\n\n"
   for at, puzzle in @puzzles {
     text += "{wording.explain(puzzle.chain, puzzle.drawing.figure).plain_text(at + 1)}\n"
   }
@@ -118,15 +119,18 @@ pub fn Batch.plain_key(self) -> Text {
   "{text}{@recipe}\n"
 }
 
-fn page(heading: Str, instruction: Str, body: Column, recipe: Str) -> Text {
+fn Batch.name(self) -> Text { "Sheet {codes.code_of(@puzzles)}" }
+
+fn Batch.page(self, heading: Str, instruction: Str, body: Column) -> Text {
   height = body.height + 34
   svg: Html = """
     <svg xmlns='http://www.w3.org/2000/svg' width='{page_width}' height='{height}' viewBox='0 0 {page_width} {height}' font-family='Helvetica, Arial, sans-serif' fill='{ink}'>
     <title>{heading}</title>
     <rect width='{page_width}' height='{height}' fill='white'/>
     <text x='{margin}' y='44' font-size='24' font-weight='bold'>{heading}</text>
+    <text x='{page_width - margin}' y='44' font-size='18' text-anchor='end'>{@name()}</text>
     <text x='{margin}' y='68' font-size='15' fill='{gray}'>{instruction}</text>
-    {body.parts}<text x='{margin}' y='{height - 16}' font-size='10' fill='{gray}'>{recipe}</text>
+    {body.parts}<text x='{margin}' y='{height - 16}' font-size='10' fill='{gray}'>{@recipe}</text>
     </svg>
 
     """

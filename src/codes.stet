@@ -1,0 +1,39 @@
+// Works out the code that ties a worksheet to its keys. It goes by what a pupil is shown and asked,
+// and not by the command, the key's steps or the order in which a puzzle's parts were made.
+import xxh
+import ./angles { Point }
+import ./labels { letter }
+import ./plane { Position, Segment }
+import ./puzzles { Puzzle }
+
+// Returns six digits.
+pub fn code_of(sheet: [Puzzle]) -> Text {
+  hash = xxh.xxh64(sheet.map(description).join("\n"))
+  Int(hash % 1_000_000).zero_pad(6)
+}
+
+// Any change to this text changes the codes of sheets that are already printed.
+fn description(puzzle: Puzzle) -> Text {
+  (figure, chain) = (puzzle.drawing.figure, puzzle.chain)
+  var parts = List<Text>()
+  for point, position in figure.positions { parts.push("point {letter(point)} {place(position)}") }
+  for edge in figure.edges { parts.push("edge {ends(figure.segment(edge))}") }
+  for mark in puzzle.drawing.marks { parts.push("mark {ends(mark)}") }
+  for square in figure.shapes.filter(shape => shape.kind is :square) {
+    parts.push("square {name(square.corners.sorted())}")
+  }
+
+  for given in chain.givens {
+    parts.push("given {name(figure.points_of(given))} {given.degrees()}")
+  }
+
+  parts.push("x {name(figure.points_of(chain.target()))}")
+  parts.sorted().join("; ")
+}
+
+fn name(points: [Point]) -> Text { points.map(letter).join("") }
+
+fn ends(segment: Segment) -> Text { [segment.start, segment.end].map(place).sorted().join(" ") }
+
+// This is as exact as the picture is.
+fn place(position: Position) -> Text { "{position.x.to_fixed(2)},{position.y.to_fixed(2)}" }
