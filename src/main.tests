@@ -237,6 +237,19 @@ test "a wrong option is explained" with scenarios {
   })
 }
 
+fn given_twice(option: Str) -> CommandResult {
+  CommandResult { exit_code: 2, stderr: "chase: {option} was given twice (see --help)\n" }
+}
+
+test "a second --facts or --steps doesn't drop the first" with scenarios {
+  with_tool(() => {
+    expect run_command("--seed 1 --steps 3 --facts line,triangle --facts isosceles")
+      == given_twice("--facts")
+    expect run_command("--seed 1 -s 2 --steps 3 --out s") == given_twice("--steps")
+    expect read_file("s/1-key.txt") is none
+  })
+}
+
 test "a folder that can't be made is reported" with scenarios {
   with_tool(() => {
     write_file("taken", "a file")
