@@ -250,6 +250,32 @@ test "a second --facts or --steps doesn't drop the first" with scenarios {
   })
 }
 
+table sample_value(placeholder: Str) -> Str {
+  "LIST"   => "all"
+  "N"      => "2"
+  "FOLDER" => "sheets"
+  "NAME"   => "worksheet"
+  else     => ""
+}
+
+test "each option in the help is refused a second time, in either spelling" with scenarios {
+  with_tool(() => {
+    rows = run_command("--help").stdout.lines()[2..].map(row => "{row.trim().cut_text("  ").0}")
+    expect rows.has("-f, --facts LIST") and rows.has("--list-facts")
+    for row in rows {
+      words = row.words().map(word => word.trim_suffix(","))
+      spellings = words.filter(word => word.starts_with("-"))
+      value = sample_value(words[words.size - 1])
+      for first in spellings {
+        for second in spellings {
+          expect run_command("{first} {value} {second} {value}")
+            == given_twice(spellings[spellings.size - 1])
+        }
+      }
+    }
+  })
+}
+
 test "a folder that can't be made is reported" with scenarios {
   with_tool(() => {
     write_file("taken", "a file")
