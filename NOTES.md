@@ -51,3 +51,5 @@
 - A saved file differs if any byte does, even in the command at its foot. A refusal names the first of
   the worksheet, the illustrated key and the plain key that differs.
 - A save that fails or is stopped may leave keys and no worksheet. The same command finishes it.
+- An option that's given twice is refused, in either spelling, even with the same value or none. A
+  `--help` that comes before a repeated value still prints the help.

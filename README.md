@@ -41,7 +41,8 @@ that's missing.
 
 With every fact, puzzles of 2 to 10 steps are easy to find. Fewer facts allow fewer steps. If the
 search gives up, which can take some seconds, the command says so, saves nothing and exits with 1. It
-exits with 2 for a wrong option, and with 3 if it can't write or a file is in the way.
+exits with 2 for an option that's wrong or given twice, and with 3 if it can't write or a file is in
+the way.
 
 ## How sure it is
 The proofs about puzzles cover those that the command has made, before it prints them. They take each

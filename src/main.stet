@@ -125,8 +125,21 @@ fn run(options: Options) {
   })
 }
 
+fn read_options() -> Options {
+  // reject_repeats only covers the options that take a value.
+  refuse_repeats("--list-facts", ["--list-facts"])
+  refuse_repeats("--help", ["--help", "-h"])
+  cli.read<Options>("chase", reject_repeats: true)
+}
+
+fn refuse_repeats(flag: Literal, spellings: [Str]) {
+  if Env.args().count(arg => spellings.has(arg)) > 1 {
+    fail cli.invalid("chase", "{flag} was given twice")
+  }
+}
+
 fn main() -> u8 {
-  options = cli.read<Options>("chase") catch e { return cli.report(e) }
+  options = read_options() catch e { return cli.report(e) }
   run(options) catch e {
     return match e {
       NoPuzzle(search) if search.made > 0 => io.report(
