@@ -1,15 +1,9 @@
 # Notes
 
 ## Open questions
-- Should figures be drawn out of scale, so that a protractor is no help? The spec doesn't say. They
-  are to scale, and the question asks for a reason at each step.
-- Is adding two adjacent angles a fact that a class has to have covered? Here it is (`adjacent`), so
-  a key never uses it unless it's permitted.
-- Is reading 90° from a square's corner a deduction, when that corner has the right-angle mark? Here
-  it is. About one key in seven has such a step, even some with only two. They could be rebuilt.
-- Does `alternate` include the angles outside the parallels? Here it doesn't. A class that knows
-  those can shorten about one key in 120.
-- Should more than six puzzles be split into pages? A sheet is one SVG, however long.
+- Is a given spare if only simultaneous equations can do without it? Here it isn't, since a step finds
+  one angle. That's been seen in about 1 puzzle in 20 with `point,vertical,alternate,corresponding`,
+  where two givens make a straight angle and `line` isn't permitted, and never with every fact.
 
 ## Rules that must always hold
 1. Every given and derived angle is a whole number of degrees, and is the angle that's drawn.
@@ -27,11 +21,15 @@
 11. A worksheet and its two keys show the same code.
 
 ## Other rules
-- A step finds one angle by one fact, even if that's just a square's 90°. The exception goes between
-  an isosceles triangle's apex and a base angle, and needs both `isosceles` and `triangle`.
+- Figures are to scale.
+- A sheet is one SVG, however long, for now.
+- A step finds one angle by one fact. The exception goes between an isosceles triangle's apex and a
+  base angle, and needs both `isosceles` and `triangle`.
+- A square's 90° is a step, even at the marked corner.
+- Adding or subtracting adjacent angles is a fact, `adjacent`, which has to be permitted.
 - Keys find no straight or reflex angles, and use no concave quadrilaterals. A shorter way that does
   still counts.
-- Alternate and co-interior angles are the ones between the parallels.
+- `alternate` and `cointerior` cover only the angles between the parallels.
 - Lines count as parallel only if they have arrows, even when they're a square's opposite sides.
 - A figure may have a line or a mark that its key doesn't need. It has no squares, ticks or arrows
   unless a permitted fact is about them.
@@ -40,6 +38,7 @@
   through three points or more.
 - Points are lettered from ABCDEFHLNQRVWYZ, to keep rude words out of names, so a figure has at most 15.
 - A puzzle has one to five givens. Neither x nor a given is a right angle, or has a line through it.
+  x may equal a given.
 - A figure is also crowded if an angle's label is nearer to another marked corner than to its own,
   or if the key's step numbers don't fit. A step's number sits on its own arc.
 - Two puzzles count as the same if their givens and their x have the same sizes, whatever their
