@@ -67,7 +67,8 @@ checks, and the command stops if one fails:
 - Each step's sum is true of the figure's whole-degree angles, and uses only the givens and earlier
   steps.
 - The key has as many steps as you asked for.
-- No given cancels. Leave any one out, and the others and the key's sums allow a different x.
+- No given cancels. Leave any one out, and the others and the key's sums allow a different x. (A
+  puzzle in which one does cancel is just passed over.)
 
 **Only tested.** A marker that shares no code with the program reads whole printed sheets and both
 keys, and measures the figures. It checks that:
