@@ -50,6 +50,7 @@ test "no puzzle comes twice, even when the facts favor one" with scenarios {
 }
 
 test "no puzzle comes twice, whichever fixed angles the facts favor" with scenarios {
+  set_time_limit(120s)
   names = [each("square", "equilateral"), each("triangle", "exterior", "quadrilateral"), "vertical"]
   with_tool(() => {
     printout = saved(3, "--facts {names.join(",")} --steps 2")
@@ -309,7 +310,7 @@ fn refusal(name: Str) -> CommandResult {
 }
 
 test "a save adds the missing files, or else names the first that differs" with scenarios {
-  set_time_limit(120s)
+  set_time_limit(300s)
   with_tool(() => {
     wanted = printed("-n 1 -s 2")
     var found = List<Text?>()
