@@ -1,9 +1,7 @@
 # Notes
 
 ## Open questions
-- Is a given spare if only simultaneous equations can do without it? Here it isn't, since a step finds
-  one angle. That's been seen in about 1 puzzle in 20 with `point,vertical,alternate,corresponding`,
-  where two givens make a straight angle and `line` isn't permitted, and never with every fact.
+None.
 
 ## Rules that must always hold
 1. Every given and derived angle is a whole number of degrees, and is the angle that's drawn.
@@ -11,7 +9,8 @@
 3. Each step follows from the givens and the steps before it, and the last one finds x. No other
    answer fits.
 4. Any equal sides or parallel lines that the key relies on are marked, and every mark is true.
-5. x is as many deductions away as I asked for. The permitted facts offer no shorter way.
+5. x is as many deductions away as I asked for, which on a ramp is that puzzle's own number of steps.
+   The permitted facts offer no shorter way.
 6. I can read every label: none touches another label or a line, or runs off the picture.
 7. No puzzle comes twice on a sheet, even turned, flipped, relettered or with spare lines added.
 8. A saved worksheet has its own two keys beside it, and never another sheet's.
@@ -19,12 +18,17 @@
    in x. With any one left out, the permitted facts don't find x in any number of steps.
 10. Saving never changes or removes a worksheet or key that's already there.
 11. A worksheet and its two keys show the same code.
+12. Every puzzle on a practice sheet needs the fact whose turn it is. Its key cites it, and the other
+    permitted facts offer no way to x in as few steps, even by reflex angles.
+13. Every rule for puzzles, codes and saving holds on ramps and practice sheets too. If a puzzle isn't
+    found, no other fact or length takes its place, and nothing is printed or saved.
 
 ## Other rules
 - Figures are to scale.
 - A sheet is one SVG, however long, for now.
 - A step finds one angle by one fact. The exception goes between an isosceles triangle's apex and a
-  base angle, and needs both `isosceles` and `triangle`.
+  base angle, and needs both `isosceles` and `triangle`. It practices either.
+- Simultaneous equations don't make a given spare, and aren't a way round a practiced fact.
 - A square's 90° is a step, even at the marked corner.
 - Adding or subtracting adjacent angles is a fact, `adjacent`, which has to be permitted.
 - Keys find no straight or reflex angles, and use no concave quadrilaterals. A shorter way that does
@@ -43,8 +47,16 @@
   or if the key's step numbers don't fit. A step's number sits on its own arc.
 - Two puzzles count as the same if their givens and their x have the same sizes, whatever their
   figures. If too few different ones are found, nothing is printed or saved.
-- A puzzle depends on the seed, its number, the facts and the steps, so a larger `--count` only adds
-  puzzles. After an update, a seed may make other puzzles.
+- A puzzle depends on the seed, its number, the facts, its steps, any fact that it practices and the
+  puzzles before it. So a larger `--count` only adds puzzles, except on a ramp. After an update, a
+  seed may make other puzzles.
+- A key's order is every fact that it cites, from top to bottom, with any repeats. A step that cites
+  two counts as `isosceles` and then `triangle`. A practice sheet repeats an order only once a long
+  search has found no new one for that fact and that many steps.
+- The command at the foot has `--practice` as I gave it, without spaces, so `all` stays `all`. On a
+  picture, a long one goes on more rows, and a row that ends with a comma runs on with no space.
+- A refused list's message names the first unknown name, or else the first that isn't permitted.
+  Among other names, `all` is unknown.
 - A sheet's code depends on its puzzles alone: their order, figures, marks, letters, givens and x. The
   command, the key's steps, the colors and where a label sits make no difference.
 - A saved file differs if any byte does, even in the command at its foot. A refusal names the first of
