@@ -28,6 +28,22 @@ expect_exit 0 "$PROGRAM" --seed 7 --out week/one
 expect_exit 0 "$PROGRAM" --seed 7 --print key
 cmp out week/one/7-key.svg
 
+# Checks a worksheet and its keys against the checksum that they had before there were ramps or
+# practice sheets.
+expect_unchanged() {
+  expected_sum=$1
+  shift
+  for output in worksheet key text; do "$PROGRAM" "$@" --print $output; done | cksum > sum
+  expect_text sum "$expected_sum"
+}
+
+most=9223372036854775807
+twelve=point,vertical,adjacent,triangle,exterior,isosceles,equilateral,square,quadrilateral
+twelve=$twelve,alternate,corresponding,cointerior
+expect_unchanged '366379576 419216' --seed 7 --count 40
+expect_unchanged '369854325 91350' --seed 1 --facts square,triangle --steps 2 --count 12
+expect_unchanged '1688260158 191909' --seed $most --steps 10 --count 10 --facts $twelve
+
 # A year's puzzles, and then long ones.
 expect_exit 0 "$PROGRAM" --seed 1 --count 300 --print text
 test "$(grep -c '^ 4\. x = ' out)" = 300
@@ -35,7 +51,6 @@ expect_exit 0 "$PROGRAM" --seed 1 --steps 10 --print text
 test "$(grep -c '^10\. x = ' out)" = 6
 
 # The search gives up by itself, however much is asked of it.
-most=9223372036854775807
 expect_exit 1 "$PROGRAM" --seed $most --steps $most --count $most
 expect_text err 'Try fewer steps or more facts'
 
