@@ -29,15 +29,22 @@ pub Syllabus is Shown {
   }
 }
 
-pub Syllabus is FromText {
-  misfit = "must be names from --list-facts, with commas between them"
+pub fn Syllabus.read(text: Str) -> Syllabus {
+  if text == "all" { return Syllabus.everything() }
+  named = read_list(text)
+  Syllabus { facts: Fact.all.filter(fact => named.has(fact)) }
+}
 
-  fn read(text: Str) -> Syllabus? {
-    if text == "all" { return Syllabus.everything() }
-    var named = List<Fact>()
-    for name in text.split(',') { named.push(try Fact.from_name(name.trim())) }
-    Syllabus { facts: Fact.all.filter(fact => named.has(fact)) }
+pub data UnknownFact { name: Text }
+
+// Reads names with commas between them, and keeps their order and any repeats.
+pub fn read_list(text: Str) -> List<Fact> {
+  var named = List<Fact>()
+  for name in text.split(',') {
+    named.push(Fact.from_name(name.trim()) else fail UnknownFact { name: name.trim() })
   }
+
+  named
 }
 
 // Returns a line for each fact, with the name that selects it.
@@ -46,8 +53,8 @@ pub fn listing() -> Text {
 }
 
 expect Syllabus.read("triangle, line,line") == Syllabus { facts: [:line, :triangle] }
-expect Syllabus.read("line,circle") is none
-expect Syllabus.read("") is none
+expect Syllabus.read("line, circle,oval") fails UnknownFact { name: "circle" }
+expect Syllabus.read("") fails UnknownFact { name: "" }
 
 test "a syllabus reads back as it's printed" (first: Fact, others: List<Fact>) {
   syllabus = Syllabus { facts: Fact.all.filter(fact => fact == first or others.has(fact)) }

@@ -3,19 +3,19 @@ import cli
 import io
 import random
 import ./facts { Syllabus }
+import ./plans { Plan, PuzzleCount }
 import ./puzzles { Likeness, Puzzle, StepCount }
 import ./sheets { Batch }
 
 // No file is ever changed or removed, since save_new only takes a name that's free.
 claim never uses files except [files.read, io.make_folders, io.lock, io.save_new]
 
-type PuzzleCount = Int where it >= 1
 type Seed = Int where it >= 0
 type Output = worksheet | key | text
 
 // Makes angle-chasing puzzles, with a key that gives a reason for each step.
 data Options {
-  facts: Syllabus?,        // use only these facts, as in line,triangle,isosceles
+  facts: Text?,            // use only these facts, as in line,triangle,isosceles
   steps: StepCount = 4,    // how many deductions it takes to find x
   count: PuzzleCount = 6,  // how many puzzles to make
   seed: Seed?,             // with the same facts and steps, make the same puzzles as before
@@ -35,15 +35,26 @@ Options is cli.Cli {
   print as "-p --print"
 }
 
+fn Options.plan(self) -> Plan {
+  syllabus = Syllabus.read(@facts else "all") catch e { fail unknown_in("--facts", e.name) }
+  Plan { syllabus, steps: @steps, count: @count }
+}
+
+fn unknown_in(option: Literal, name: Str) -> cli.Error {
+  cli.invalid(
+    "chase",
+    "{option} has {name}, but must be names from --list-facts, with commas between them",
+  )
+}
+
 // The search gave up after it had made this many puzzles.
 data NoPuzzle { made: Size }
 
-fn make_batch(options: Options, seed: Seed) -> Batch {
-  spec asked = options.facts else Syllabus.everything()
-  claim if succeeds { result.puzzles.size == options.count }
+fn make_batch(plan: Plan, seed: Seed) -> Batch {
+  claim if succeeds { result.puzzles.size == plan.count }
   claim if succeeds {
     every puzzle in result.puzzles {
-      puzzles.is_as_asked(puzzle, asked, options.steps)
+      puzzles.is_as_asked(puzzle, plan.syllabus, plan.steps)
         and puzzles.is_fair(puzzle)
         and puzzles.needs_every_given(puzzle)
         and puzzles.is_readable(puzzle)
@@ -56,13 +67,12 @@ fn make_batch(options: Options, seed: Seed) -> Batch {
     }
   }
 
-  syllabus = options.facts else Syllabus.everything()
   var made = List<Puzzle>(), taken = Set<Likeness>()
-  for number in 0..options.count {
+  for number in 0..plan.count {
     invariant every earlier in made { taken.has(earlier.likeness()) }
 
     var rng = random.stream(seed, number)
-    puzzle = puzzles.make(syllabus, options.steps, edit rng, taken)
+    puzzle = puzzles.make(plan.syllabus, plan.steps, edit rng, taken)
       else fail NoPuzzle { made: made.size }
     prove every earlier in made { not puzzles.have_same_numbers(earlier, puzzle) } by {
       puzzles.copies_are_alike(earlier, puzzle)
@@ -72,8 +82,7 @@ fn make_batch(options: Options, seed: Seed) -> Batch {
     made.push(puzzle)
   }
 
-  recipe = "chase --seed {seed} --steps {options.steps} --count {options.count} --facts {syllabus}"
-  Batch { puzzles: made, recipe }
+  Batch { puzzles: made, recipe: plan.recipe(seed) }
 }
 
 // A file of this name is already there, and isn't what would be saved.
@@ -113,10 +122,11 @@ fn holds(path: Path, text: Str) -> Bool {
 }
 
 fn run(options: Options) {
+  plan = options.plan()
   if options.list_facts { return io.write_stdout(facts.listing()) }
 
   seed = options.seed else Random.below(1_000_000_000)
-  batch = make_batch(options, seed)
+  batch = make_batch(plan, seed)
   if options.out is some(folder) { return save(batch, folder.path(), seed) }
   io.write_stdout(match options.print else :worksheet {
     :worksheet => batch.worksheet()
@@ -142,6 +152,7 @@ fn main() -> u8 {
   options = read_options() catch e { return cli.report(e) }
   run(options) catch e {
     return match e {
+      cli.Error(error) => cli.report(error)
       NoPuzzle(search) if search.made > 0 => io.report(
         1,
         "chase: found only {search.made} of {options.count} different puzzles. Try a smaller --count or more facts.",

@@ -238,6 +238,20 @@ test "a wrong option is explained" with scenarios {
   })
 }
 
+fn unknown(option: Str, name: Str) -> CommandResult {
+  CommandResult {
+    exit_code: 2,
+    stderr: "chase: {option} has {name}, but must be names from --list-facts, with commas between them (see --help)\n",
+  }
+}
+
+test "an unknown fact is named" with scenarios {
+  (list, name) = each(("line,circle", "circle"), ("all,line", "all"), ("line,", `""`))
+  with_tool(() => {
+    expect run_command("--seed 1 --facts {list}") == unknown("--facts", name)
+  })
+}
+
 fn given_twice(option: Str) -> CommandResult {
   CommandResult { exit_code: 2, stderr: "chase: {option} was given twice (see --help)\n" }
 }

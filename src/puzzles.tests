@@ -32,7 +32,7 @@ test "a puzzle isn't set if a given cancels in its key" {
   )
 
   var rng = random.stream(seed, number)
-  syllabus = Syllabus.read(names) else panic("these are facts")
+  syllabus = Syllabus.read(names)
   puzzle = make(syllabus, step_count, edit rng) else panic("these facts have a puzzle")
   expect puzzle.likeness() != once_set
 }

@@ -72,7 +72,7 @@ test "a printed key gets full marks with any class's facts" (seed: Int, more: [F
 test "a class that knows the angles around a point finds no shorter way" {
   (names, step_count) =
     each(("point,triangle", 3), ("point,triangle,adjacent", 5), ("point,exterior", 5))
-  _ = marked(each(0..10), Syllabus.read(names) else panic("these are facts"), step_count)
+  _ = marked(each(0..10), Syllabus.read(names), step_count)
 }
 
 // Without `line`, givens on a straight line seem unrelated, so a spare one needn't cancel.
