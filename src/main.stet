@@ -4,7 +4,8 @@ import io
 import random
 import ./facts { Syllabus }
 import ./plans { Plan, PuzzleCount }
-import ./puzzles { Likeness, Puzzle, StepCount }
+import ./puzzles { Likeness, Puzzle }
+import ./ramps { Ramp }
 import ./sheets { Batch }
 
 // No file is ever changed or removed, since save_new only takes a name that's free.
@@ -15,8 +16,9 @@ type Output = worksheet | key | text
 
 // Makes angle-chasing puzzles, with a key that gives a reason for each step.
 data Options {
-  facts: Text?,            // use only these facts, as in line,triangle,isosceles
-  steps: StepCount = 4,    // how many deductions it takes to find x
+  facts: Text?,  // use only these facts, as in line,triangle,isosceles
+  // how many deductions it takes to find x, or a ramp, as in 2-5
+  steps: Ramp = Ramp { low: 4, high: 4 },
   count: PuzzleCount = 6,  // how many puzzles to make
   seed: Seed?,             // with the same facts and steps, make the same puzzles as before
   out: cli.File?,          // save the worksheet and both keys in this folder
@@ -29,7 +31,7 @@ data Options {
 
 Options is cli.Cli {
   facts as "-f --facts LIST",
-  steps as "-s --steps",
+  steps as "-s --steps N",
   count as "-n --count",
   out as "-o --out FOLDER",
   print as "-p --print"
@@ -48,13 +50,24 @@ fn unknown_in(option: Literal, name: Str) -> cli.Error {
 }
 
 // The search gave up after it had made this many puzzles.
-data NoPuzzle { made: Size }
+data NoPuzzle { plan: Plan, made: Size }
+
+fn NoPuzzle.message(self) -> LogLine {
+  steps = @plan.steps_at(@made)
+  if not @plan.steps.is_level() {
+    "couldn't find puzzle {@made + 1}, of {steps} steps. Try other steps, more facts or a smaller --count."
+  } else if @made > 0 {
+    "found only {@made} of {@plan.count} different puzzles. Try a smaller --count or more facts."
+  } else {
+    "found no readable puzzle of {steps} steps with those facts. Try fewer steps or more facts."
+  }
+}
 
 fn make_batch(plan: Plan, seed: Seed) -> Batch {
   claim if succeeds { result.puzzles.size == plan.count }
   claim if succeeds {
-    every puzzle in result.puzzles {
-      puzzles.is_as_asked(puzzle, plan.syllabus, plan.steps)
+    every at, puzzle in result.puzzles {
+      puzzles.is_as_asked(puzzle, plan.syllabus, plan.steps_at(at))
         and puzzles.is_fair(puzzle)
         and puzzles.needs_every_given(puzzle)
         and puzzles.is_readable(puzzle)
@@ -72,8 +85,8 @@ fn make_batch(plan: Plan, seed: Seed) -> Batch {
     invariant every earlier in made { taken.has(earlier.likeness()) }
 
     var rng = random.stream(seed, number)
-    puzzle = puzzles.make(plan.syllabus, plan.steps, edit rng, taken)
-      else fail NoPuzzle { made: made.size }
+    puzzle = puzzles.make(plan.syllabus, plan.steps_at(number), edit rng, taken)
+      else fail NoPuzzle { plan, made: made.size }
     prove every earlier in made { not puzzles.have_same_numbers(earlier, puzzle) } by {
       puzzles.copies_are_alike(earlier, puzzle)
     }
@@ -153,14 +166,7 @@ fn main() -> u8 {
   run(options) catch e {
     return match e {
       cli.Error(error) => cli.report(error)
-      NoPuzzle(search) if search.made > 0 => io.report(
-        1,
-        "chase: found only {search.made} of {options.count} different puzzles. Try a smaller --count or more facts.",
-      )
-      NoPuzzle(_) => io.report(
-        1,
-        "chase: found no readable puzzle of {options.steps} steps with those facts. Try fewer steps or more facts.",
-      )
+      NoPuzzle(search) => io.report(1, "chase: {search.message()}")
       NameTaken(file) => io.report(
         3,
         "chase: {file.name} is already there and differs, so nothing was saved. Try another folder or seed.",

@@ -1,6 +1,6 @@
 // These tests run the real main on a simulated machine.
 import server/scenarios { CommandResult, main_host, read_file, run_command, write_file }
-import ./marker { Request }
+import ./marker { Request, Turn }
 import ./pages { Printout }
 import ./paper { Line, between }
 
@@ -86,6 +86,38 @@ test "a larger --count only adds puzzles" with scenarios {
     for count in [1, 4, 6] {
       expect saved(1, "{options} --count {count}", "first-{count}").puzzles() == longest[..count]
     }
+  })
+}
+
+fn every_name() -> List<Text> { facts.Fact.all.map(fact => "{fact.name}") }
+
+test "a ramp gives each puzzle its own steps" with scenarios {
+  ramps: List<List<Int>> = [[2, 3, 3, 4, 4, 5], [2, 3, 5], [2]]
+  turns = ramps[each(0..3)].map(step_count => Turn { step_count })
+  with_tool(() => {
+    printout = saved(21, "--steps 2-5 --count {turns.size}")
+    marker.mark_turns(printout, every_name(), turns)
+    expect printout.plain_key.ends_with(
+      "\nchase --seed 21 --steps 2-5 --count {turns.size} --facts all\n"
+    )
+  })
+}
+
+test "4-4 is just 4" with scenarios {
+  with_tool(() => {
+    expect saved(21, "-n 2 --steps 4-4") == saved(21, "-n 2", "usual")
+  })
+}
+
+test "a ramp that outgrows its facts names the puzzle, and saves nothing" with scenarios {
+  set_time_limit(120s)
+  with_tool(() => {
+    expect run_command("--seed 1 --facts triangle --steps 2-9 --count 2 --out s") == CommandResult {
+      exit_code: 1,
+      stderr: "chase: couldn't find puzzle 2, of 9 steps. Try other steps, more facts or a smaller --count.\n",
+    }
+
+    expect read_file("s/1-key.txt") is none
   })
 }
 
@@ -227,6 +259,10 @@ test "a wrong option is explained" with scenarios {
   (options, message) = each(
     ("--facts line,circle", "--list-facts"),
     ("--steps 1", "--steps"),
+    ("--seed 1 --steps 5-3", "--steps"),
+    ("--steps 1-3", "--steps"),
+    ("--steps 2-", "--steps"),
+    ("--steps -5", "--steps"),
     ("--count 0", "--count"),
     ("--print key", "the whole command"),
     ("--seed 1 --print key --out sheets", "either --out or --print"),

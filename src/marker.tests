@@ -11,23 +11,33 @@ pub data Request { facts: List<Text>, step_count: Int, puzzle_count: Int }
 
 // Checks every puzzle of a printout, and returns the name of each fact that its key cites.
 pub fn mark(printout: Printout, request: Request) -> ignorable List<Text> {
+  turns = List.filled(request.puzzle_count, Turn { step_count: request.step_count })
+  mark_turns(printout, request.facts, turns)
+}
+
+// What one puzzle should be like.
+pub data Turn { step_count: Int }
+
+// Marks a sheet whose puzzles aren't all asked to be alike.
+pub fn mark_turns(printout: Printout, facts: [Text], turns: [Turn]) -> ignorable List<Text> {
   puzzles = printout.puzzles()
-  expect puzzles.size == request.puzzle_count
+  expect puzzles.size == turns.size
   expect Set.of(puzzles.map(puzzle => measurements(puzzle.figure))).size == puzzles.size
 
   var cited = List<Text>()
-  for puzzle in puzzles {
-    expect puzzle.steps.size == request.step_count
+  for at, puzzle in puzzles {
+    turn = turns[at]
+    expect puzzle.steps.size == turn.step_count
     expect puzzle.figure.unreadable() == [] and puzzle.key_figure.unreadable() == []
-    inspector.inspect(puzzle, request.facts)
+    inspector.inspect(puzzle, facts)
 
     squares = puzzle.called("square").map(name => puzzle.figure.points_named(name))
     links = textbook.links_in(puzzle.figure, squares)
     cited += mark_key(puzzle, links)
-    mark_difficulty(puzzle.figure, Pupil(links, request.facts), request.step_count)
+    mark_difficulty(puzzle.figure, Pupil(links, facts), turn.step_count)
   }
 
-  for fact in cited { expect request.facts.has(fact) }
+  for fact in cited { expect facts.has(fact) }
   cited
 }
 
