@@ -1,7 +1,7 @@
 // A chain of deductions. The solver proposes the steps, and this module decides whether they
 // follow.
 import ./angles { Angle }
-import ./facts { Syllabus }
+import ./facts { Fact, Syllabus }
 import ./relations { Relation }
 
 // A step uses a relation to find one of its angles.
@@ -70,6 +70,11 @@ pub fn Chain.add(edit self, step: Step) -> Bool {
 
 pub fn Chain.target(self) -> Angle {
   @steps.last()?.angle else panic("a finished chain has steps")
+}
+
+// Returns the position of the first step that cites the fact.
+pub fn Chain.first_citing(self, fact: Fact) -> Size? {
+  @steps.find_where(step => step.relation.reason.facts().has(fact))
 }
 
 fn Chain.knows(self, angle: Angle) -> Bool {

@@ -22,6 +22,12 @@ pub fn Syllabus.everything() -> Syllabus { Syllabus { facts: copy Fact.all[..] }
 
 pub fn Syllabus.covers(self, fact: Fact) -> Bool { @facts.has(fact) }
 
+pub fn Syllabus.without(self, fact: Fact) -> Syllabus {
+  claim every other: Fact { result.covers(other) == (@covers(other) and other != fact) }
+
+  Syllabus { facts: @facts.filter(other => other != fact) }
+}
+
 pub Syllabus is Shown {
   fn text(self) -> Text {
     if Fact.all.all(fact => @covers(fact)) { return "all" }

@@ -85,7 +85,7 @@ fn make_batch(plan: Plan, seed: Seed) -> Batch {
     invariant every earlier in made { taken.has(earlier.likeness()) }
 
     var rng = random.stream(seed, number)
-    puzzle = puzzles.make(plan.syllabus, plan.steps_at(number), edit rng, taken)
+    puzzle = puzzles.make(plan.syllabus, plan.steps_at(number), edit rng, none, taken)
       else fail NoPuzzle { plan, made: made.size }
     prove every earlier in made { not puzzles.have_same_numbers(earlier, puzzle) } by {
       puzzles.copies_are_alike(earlier, puzzle)

@@ -16,7 +16,7 @@ pub fn mark(printout: Printout, request: Request) -> ignorable List<Text> {
 }
 
 // What one puzzle should be like.
-pub data Turn { step_count: Int }
+pub data Turn { step_count: Int, practiced: Text? = none }
 
 // Marks a sheet whose puzzles aren't all asked to be alike.
 pub fn mark_turns(printout: Printout, facts: [Text], turns: [Turn]) -> ignorable List<Text> {
@@ -33,8 +33,11 @@ pub fn mark_turns(printout: Printout, facts: [Text], turns: [Turn]) -> ignorable
 
     squares = puzzle.called("square").map(name => puzzle.figure.points_named(name))
     links = textbook.links_in(puzzle.figure, squares)
-    cited += mark_key(puzzle, links)
+    cited += mark_key(puzzle, links, turn.practiced)
     mark_difficulty(puzzle.figure, Pupil(links, facts), turn.step_count)
+    if turn.practiced is some(fact) {
+      mark_need(puzzle, Pupil(links, facts.filter(other => other != fact)))
+    }
   }
 
   for fact in cited { expect facts.has(fact) }
@@ -61,6 +64,12 @@ fn mark_difficulty(figure: Paper, pupil: Pupil, step_count: Int) {
   }
 }
 
+// A pupil who doesn't know the practiced fact takes longer than the key, if they find x at all.
+fn mark_need(puzzle: PrintedPuzzle, pupil: Pupil) {
+  way_round = pupil.fewest_steps(puzzle.figure.arced("target")[0], puzzle.figure.arced("given"))
+  if way_round is some(step_count) { expect step_count > puzzle.steps.size }
+}
+
 // An angle that's written with a letter for each given, as in 90° − a/2 + b. This has each letter's
 // multiple. Keys only divide by two, so floats are exact.
 type Formula = List<F64>
@@ -75,7 +84,7 @@ type Marker {
   used: List<Corner> = [],
 }
 
-fn mark_key(puzzle: PrintedPuzzle, links: [Link]) -> List<Text> {
+fn mark_key(puzzle: PrintedPuzzle, links: [Link], practiced: Text?) -> List<Text> {
   sheet = puzzle.figure
   givens = sheet.labeled("given")
   for (text, corner) in givens { expect text == "{corner.degrees()}°" }
@@ -103,10 +112,17 @@ fn mark_key(puzzle: PrintedPuzzle, links: [Link]) -> List<Text> {
   expect marker.known.filter(corner => not marker.used.has(corner)) == [answer]
   expect marker.formula(answer).all(multiple => multiple != 0.0)
   expect sheet.labeled("target") == [("x", answer)]
-  expect puzzle.answer == "x = {answer.degrees()}°"
+  expect puzzle.answer == "x = {answer.degrees()}°{practice_note(puzzle, practiced)}"
   expect sheet.arced("target") == [answer] and sheet.arced("given") == givens.map(given => given.1)
   mark_illustrated_key(puzzle, marker.known[givens.size..])
   cited
+}
+
+fn practice_note(puzzle: PrintedPuzzle, practiced: Text?) -> Text {
+  fact = practiced else return ""
+  first = puzzle.steps.find_where(step => facts_in(step.reason).has(fact))
+    else panic("the key cites its fact")
+  " (practices {fact} in step {first + 1})"
 }
 
 // It says what the plain key says, beside the worksheet's own figure. The angle that each step
@@ -129,8 +145,7 @@ fn Marker.mark_step(edit self, working: Str, reason: Str) -> List<Text> {
   expect not @known.has(found)
   for side in sides[1..] { expect @evaluate(side) == found.degrees() }
 
-  facts: List<Text> =
-    keywords.filter(keyword => reason.contains(keyword.0)).map(keyword => keyword.1)
+  facts = facts_in(reason)
   place = if reason.has('(') { between(reason, "(", ")") } else { "" }
   expect @applies(facts, place, found, sides[1])
 
@@ -172,6 +187,10 @@ fn Marker.in_letters(self, sum: Str, sources: [List<Corner>]) -> Formula {
   }
 
   formula
+}
+
+fn facts_in(reason: Str) -> List<Text> {
+  keywords.filter(keyword => reason.contains(keyword.0)).map(keyword => keyword.1)
 }
 
 const keywords: List<(Text, Text)> = [

@@ -30,8 +30,9 @@ fn Pupil.ids(self, corners: [Corner]) -> List<Id> {
 // Each one that fails reveals a hurdle: some angles, one of which every plan that works has to
 // have.
 pub fn Pupil.fewest_steps(self, to: Corner, givens: [Corner]) -> Int? {
-  known = @ids(givens)
-  target = @ids([to])[0]
+  // An angle that none of the pupil's facts is about can't be used or found.
+  known: List<Id> = givens.filter_map(given => @corners.find(given))
+  target = @corners.find(to) else return none
   within_reach = @found_by(List.filled_by(@corners.size, id => id), known)
   if not within_reach.has(target) { return none }
 

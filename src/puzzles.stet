@@ -4,7 +4,7 @@ import random { Rng }
 import ./angles { Angle }
 import ./chains { Chain }
 import ./drawings { Drawing }
-import ./facts { Syllabus }
+import ./facts { Fact, Syllabus }
 import ./figures { Edge, Figure }
 import ./growth
 import ./labels { Label }
@@ -13,7 +13,7 @@ import ./survey
 
 pub type StepCount = Int where it >= 2
 
-pub data Puzzle { drawing: Drawing, chain: Chain, labels: List<Label> }
+pub data Puzzle { drawing: Drawing, chain: Chain, labels: List<Label>, practiced: Fact? = none }
 
 pub spec fn is_as_asked(puzzle: Puzzle, syllabus: Syllabus, step_count: Int) -> Bool {
   puzzle.chain.steps.size == step_count and every step in puzzle.chain.steps {
@@ -37,6 +37,13 @@ spec fn is_plain(angle: Angle, figure: Figure) -> Bool {
 
 pub spec fn needs_every_given(puzzle: Puzzle) -> Bool {
   every given in puzzle.chain.givens { chains.matters(given, puzzle.chain) }
+}
+
+// If it practices a fact, its key cites that, and a search has found no way round it.
+pub spec fn needs_its_fact(puzzle: Puzzle) -> Bool {
+  fact = puzzle.practiced else return true
+  (any step in puzzle.chain.steps { step.relation.reason.facts().has(fact) })
+    and not has_way_round(fact, puzzle.chain, puzzle.drawing.figure)
 }
 
 pub spec fn is_readable(puzzle: Puzzle) -> Bool {
@@ -83,15 +90,17 @@ pub fn make(
   syllabus: Syllabus,
   step_count: StepCount,
   edit rng: Rng,
+  practiced: Fact? = none,
   taken: Set<Likeness> = Set(),
 ) -> Puzzle? {
   claim if result is some(puzzle) { is_as_asked(puzzle, syllabus, step_count) }
+  claim if result is some(puzzle) { puzzle.practiced == practiced and needs_its_fact(puzzle) }
   claim if result is some(puzzle) { is_fair(puzzle) }
   claim if result is some(puzzle) { needs_every_given(puzzle) }
   claim if result is some(puzzle) { is_readable(puzzle) }
   claim if result is some(puzzle) { not taken.has(puzzle.likeness()) }
 
-  var search = Search { syllabus, step_count, taken }
+  var search = Search { syllabus, step_count, practiced, taken }
   for tried in 0..figures_before_giving_up {
     if tried >= figures_to_compare and search.best is not none { break }
     search.try_new_figure(edit rng)
@@ -103,12 +112,14 @@ pub fn make(
 type Search {
   syllabus: Syllabus,
   step_count: StepCount,
+  practiced: Fact?,
   taken: read Set<Likeness>,
   best: Puzzle? = none,
 }
   claim if @best is some(puzzle) {
     puzzle.chain.syllabus == @syllabus and puzzle.chain.steps.size == @step_count
   }
+  claim if @best is some(puzzle) { puzzle.practiced == @practiced and needs_its_fact(puzzle) }
   claim if @best is some(puzzle) { is_fair(puzzle) }
   claim if @best is some(puzzle) { needs_every_given(puzzle) }
   claim if @best is some(puzzle) { is_readable(puzzle) }
@@ -144,6 +155,7 @@ fn Search.consider(edit self, chain: Chain, drawing: Drawing) {
   proved require is_fair(Puzzle { drawing, chain, labels: [] })
 
   figure = drawing.figure
+  if @practiced is some(fact) and chain.first_citing(fact) is none { return }
   if @best is some(best) and merit(chain, figure) <= merit(best.chain, best.drawing.figure) {
     return
   }
@@ -151,7 +163,15 @@ fn Search.consider(edit self, chain: Chain, drawing: Drawing) {
   if @taken.has(likeness_of(chain)) { return }
   if not chain.givens.all(given => chain.depends_on(given)) { return }
   placed = labels.arrange(drawing, chain) catch labels.Crowded {} { return }
-  if not is_easier_than_its_key(chain, figure) { @best = Puzzle { drawing, chain, labels: placed } }
+  if @practiced is some(fact) and has_way_round(fact, chain, figure) { return }
+  if is_easier_than_its_key(chain, figure) { return }
+  @best = Puzzle { drawing, chain, labels: placed, practiced: @practiced }
+}
+
+// Whether a pupil could find x in as few steps without this fact, even by reflex angles.
+fn has_way_round(fact: Fact, chain: Chain, figure: Figure) -> Bool {
+  pupil = Solver(survey.all_relations_in(figure), chain.syllabus.without(fact))
+  pupil.has_way_within(chain.steps.size, chain)
 }
 
 // Whether a pupil could find x in fewer steps, or in any number without one of the givens. They may

@@ -86,7 +86,7 @@ pub fn Batch.worksheet(self) -> Text {
 pub fn Batch.illustrated_key(self) -> Text {
   var body = Column { height: header_height }
   for at, puzzle in @puzzles {
-    explanation = wording.explain(puzzle.chain, puzzle.drawing.figure)
+    explanation = explanation_of(puzzle)
     var figure = Column {}
     figure.heading(at + 1, explanation.answer, pictures.color(:target))
     figure.height += 6
@@ -95,6 +95,10 @@ pub fn Batch.illustrated_key(self) -> Text {
   }
 
   @page("{title}: key", "Each numbered arc is the angle that's found in that step.", body)
+}
+
+fn explanation_of(puzzle: Puzzle) -> wording.Explanation {
+  wording.explain(puzzle.chain, puzzle.drawing.figure, puzzle.practiced)
 }
 
 fn steps_column(explanation: wording.Explanation) -> Column {
@@ -112,9 +116,7 @@ fn steps_column(explanation: wording.Explanation) -> Column {
 
 pub fn Batch.plain_key(self) -> Text {
   var text = "{@name()}\n\n"
-  for at, puzzle in @puzzles {
-    text += "{wording.explain(puzzle.chain, puzzle.drawing.figure).plain_text(at + 1)}\n"
-  }
+  for at, puzzle in @puzzles { text += "{explanation_of(puzzle).plain_text(at + 1)}\n" }
 
   "{text}{@recipe}\n"
 }

@@ -1,6 +1,6 @@
 import random
 import ./facts { Fact, Syllabus }
-import ./marker { Request }
+import ./marker { Turn }
 import ./pages { Printout }
 
 fn batch_of(count: Size) -> Batch {
@@ -46,11 +46,18 @@ test "the code goes by the puzzles and their order, and not by the command" {
 }
 
 // Prints one puzzle, has it marked, and returns the facts that its key cites.
-fn marked(seed: Int, syllabus: Syllabus, step_count: puzzles.StepCount) -> List<Text> {
+fn marked(
+  seed: Int,
+  syllabus: Syllabus,
+  step_count: puzzles.StepCount,
+  practiced: Fact? = none,
+) -> List<Text> {
   var rng = random.new(seed)
-  puzzle = puzzles.make(syllabus, step_count, edit rng) else panic("these facts have a puzzle")
+  puzzle =
+    puzzles.make(syllabus, step_count, edit rng, practiced) else panic("these facts have a puzzle")
   names = syllabus.facts.map(fact => "{fact.name}")
-  marker.mark(printout_of([puzzle]), Request { facts: names, step_count, puzzle_count: 1 })
+  turn = Turn { step_count, practiced: practiced.map(fact => "{fact.name}") }
+  marker.mark_turns(printout_of([puzzle]), names, [turn])
 }
 
 test "printed keys of every length get full marks, and use every fact between them" {
@@ -66,6 +73,19 @@ test "printed keys of every length get full marks, and use every fact between th
 test "a printed key gets full marks with any class's facts" (seed: Int, more: [Fact; 4]) {
   syllabus = Syllabus { facts: [Fact.line, Fact.triangle] + more }
   for name in marked(seed, syllabus, 4) { expect syllabus.facts.any(fact => fact.name == name) }
+}
+
+test "a puzzle needs the fact that it practices, whichever that is" {
+  set_time_limit(120s)
+  _ = marked(1, Syllabus.everything(), each(2, 4, 6), each(Fact.all))
+}
+
+test "a puzzle needs its fact when the class has only a few" {
+  set_time_limit(120s)
+  syllabus = Syllabus.read(
+    each("triangle,isosceles", "line,triangle,exterior", "line,point,adjacent,triangle")
+  )
+  _ = marked(each(0..3), syllabus, 3, each(syllabus.facts))
 }
 
 // With so few facts, a reflex angle is often the quick way past a point.

@@ -120,13 +120,19 @@ fn Solver.list_ways(self, route: Route, routes: [Route?], edit ways: List<Way>) 
   ways.push(way)
 }
 
-// Whether fewer steps lead from the chain's givens to its last angle. This tries short plans of
-// which angles to find. Each one that fails shows a hurdle, which all later plans have to clear.
 pub fn Solver.has_shortcut(self, chain: Chain) -> Bool {
-  givens = BitSet.of(chain.givens.map(given => @id(given)))
-  target = @id(chain.target())
+  @has_way_within(chain.steps.size - 1, chain)
+}
+
+// Whether at most `limit` steps lead from the chain's givens to its last angle. This tries short
+// plans of which angles to find. Each one that fails shows a hurdle, which all later plans have to
+// clear.
+pub fn Solver.has_way_within(self, limit: Int, chain: Chain) -> Bool {
+  // A solver with fewer facts than the chain may have no relation for some of its angles.
+  givens = BitSet.of(chain.givens.filter_map(given => @angles.find(given)))
+  target = @angles.find(chain.target()) else return false
   var hurdles = List<Hurdle>()
-  while plan_clearing(copy hurdles, chain.steps.size - 1) is some(plan) {
+  while plan_clearing(copy hurdles, limit) is some(plan) {
     hurdles.push(@hurdle_missed_by(plan, givens, target) else return true)
   }
 

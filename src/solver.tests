@@ -32,6 +32,23 @@ test "an apex gives no base angle without the triangle's sum" {
   expect not solver.can_find(beside_apex, [apex])
 }
 
+test "a way round a fact counts only if it's within the limit" {
+  chain = flag_solver(Syllabus.everything())
+      .chains([apex], 2)
+      .first_where(chain => chain.target() == beside_apex)
+    else panic("it takes two steps")
+  solver = flag_solver(Syllabus { facts: [:line, :triangle, :isosceles, :cointerior] })
+  expect solver.has_way_within(3, chain) and not solver.has_way_within(2, chain)
+
+  // The first step takes both of these, and no relation is left for a class that only knows
+  // squares.
+  for fact in [facts.Fact.isosceles, facts.Fact.triangle] {
+    expect not flag_solver(solver.syllabus.without(fact)).has_way_within(9, chain)
+  }
+
+  expect not flag_solver(Syllabus { facts: [:square] }).has_way_within(9, chain)
+}
+
 // A slow model, which tries every order of steps. It returns each angle that takes `limit` or
 // fewer.
 fn angles_within(limit: Int, solver: Solver, givens: [Angle]) -> Set<Angle> {

@@ -1,6 +1,7 @@
 // Puts a puzzle's question and its key into words.
 import ./angles { Angle, Point }
 import ./chains { Chain, Step }
+import ./facts { Fact }
 import ./figures { Figure, Side }
 import ./labels { letter }
 import ./relations { Reason }
@@ -29,7 +30,7 @@ fn series(items: [Text]) -> Text {
 pub data KeyLine { working: Text, reason: Text }
 pub data Explanation { answer: Text, givens: Text, steps: List<KeyLine> }
 
-pub fn explain(chain: Chain, figure: Figure) -> Explanation {
+pub fn explain(chain: Chain, figure: Figure, practiced: Fact? = none) -> Explanation {
   givens = chain.givens.map(given => "{angle_name(given, figure)} = {size(given)}")
   var steps = chain.steps.map(step => KeyLine {
     working: working(step, figure),
@@ -37,11 +38,13 @@ pub fn explain(chain: Chain, figure: Figure) -> Explanation {
   })
 
   steps[steps.size - 1].working.insert(0, "x = ")
-  Explanation {
-    answer: "x = {size(chain.target())}",
-    givens: "Given {series(givens.sorted())}.",
-    steps,
+  var answer = "x = {size(chain.target())}"
+  if practiced is some(fact) {
+    at = chain.first_citing(fact) else panic("a key cites the fact that it practices")
+    answer += " (practices {fact.name} in step {at + 1})"
   }
+
+  Explanation { answer, givens: "Given {series(givens.sorted())}.", steps }
 }
 
 pub fn Explanation.plain_text(self, puzzle_number: Int) -> Text {
