@@ -3,7 +3,7 @@ import cli
 import io
 import random
 import ./facts { Syllabus }
-import ./plans { Plan, PuzzleCount }
+import ./plans { Plan, Practice, PuzzleCount }
 import ./puzzles { Likeness, Puzzle }
 import ./ramps { Ramp }
 import ./sheets { Batch }
@@ -19,6 +19,7 @@ data Options {
   facts: Text?,  // use only these facts, as in line,triangle,isosceles
   // how many deductions it takes to find x, or a ramp, as in 2-5
   steps: Ramp = Ramp { low: 4, high: 4 },
+  practice: Text?,         // make the puzzles need these facts in turn, or all that are permitted
   count: PuzzleCount = 6,  // how many puzzles to make
   seed: Seed?,             // with the same facts and steps, make the same puzzles as before
   out: cli.File?,          // save the worksheet and both keys in this folder
@@ -32,6 +33,7 @@ data Options {
 Options is cli.Cli {
   facts as "-f --facts LIST",
   steps as "-s --steps N",
+  practice as "--practice LIST",
   count as "-n --count",
   out as "-o --out FOLDER",
   print as "-p --print"
@@ -39,7 +41,19 @@ Options is cli.Cli {
 
 fn Options.plan(self) -> Plan {
   syllabus = Syllabus.read(@facts else "all") catch e { fail unknown_in("--facts", e.name) }
-  Plan { syllabus, steps: @steps, count: @count }
+  var plan = Plan { syllabus, steps: @steps, count: @count, practice: none }
+  if @practice is some(list) { plan.practice = read_practice(list, syllabus) }
+  plan
+}
+
+fn read_practice(list: Str, syllabus: Syllabus) -> Practice {
+  Practice.read(list, syllabus) catch e {
+    fail match e {
+      facts.UnknownFact(unknown) => unknown_in("--practice", unknown.name)
+      plans.NotPermitted(refused) =>
+        cli.invalid("chase", "--practice has {refused.fact.name}, which --facts doesn't permit")
+    }
+  }
 }
 
 fn unknown_in(option: Literal, name: Str) -> cli.Error {
@@ -54,8 +68,11 @@ data NoPuzzle { plan: Plan, made: Size }
 
 fn NoPuzzle.message(self) -> LogLine {
   steps = @plan.steps_at(@made)
-  if not @plan.steps.is_level() {
-    "couldn't find puzzle {@made + 1}, of {steps} steps. Try other steps, more facts or a smaller --count."
+  advice: LogLine = "Try other steps, more facts or a smaller --count."
+  if @plan.fact_at(@made) is some(fact) {
+    "couldn't find puzzle {@made + 1}, of {steps} steps, to practice {fact.name}. {advice}"
+  } else if not @plan.steps.is_level() {
+    "couldn't find puzzle {@made + 1}, of {steps} steps. {advice}"
   } else if @made > 0 {
     "found only {@made} of {@plan.count} different puzzles. Try a smaller --count or more facts."
   } else {
@@ -68,6 +85,8 @@ fn make_batch(plan: Plan, seed: Seed) -> Batch {
   claim if succeeds {
     every at, puzzle in result.puzzles {
       puzzles.is_as_asked(puzzle, plan.syllabus, plan.steps_at(at))
+        and puzzle.practiced == plan.fact_at(at)
+        and puzzles.needs_its_fact(puzzle)
         and puzzles.is_fair(puzzle)
         and puzzles.needs_every_given(puzzle)
         and puzzles.is_readable(puzzle)
@@ -85,8 +104,13 @@ fn make_batch(plan: Plan, seed: Seed) -> Batch {
     invariant every earlier in made { taken.has(earlier.likeness()) }
 
     var rng = random.stream(seed, number)
-    puzzle = puzzles.make(plan.syllabus, plan.steps_at(number), edit rng, none, taken)
-      else fail NoPuzzle { plan, made: made.size }
+    puzzle = puzzles.make(
+      plan.syllabus,
+      plan.steps_at(number),
+      edit rng,
+      plan.fact_at(number),
+      taken,
+    ) else fail NoPuzzle { plan, made: made.size }
     prove every earlier in made { not puzzles.have_same_numbers(earlier, puzzle) } by {
       puzzles.copies_are_alike(earlier, puzzle)
     }

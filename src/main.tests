@@ -80,7 +80,8 @@ test "the usual sheet has six different figures" with scenarios {
 }
 
 test "a larger --count only adds puzzles" with scenarios {
-  options = each("--steps 3", "--facts square,triangle --steps 2")
+  options =
+    each("--steps 3", "--facts square,triangle --steps 2", "--steps 3 --practice line,alternate")
   with_tool(() => {
     longest = saved(1, "{options} --count 7").puzzles()
     for count in [1, 4, 6] {
@@ -115,6 +116,84 @@ test "a ramp that outgrows its facts names the puzzle, and saves nothing" with s
     expect run_command("--seed 1 --facts triangle --steps 2-9 --count 2 --out s") == CommandResult {
       exit_code: 1,
       stderr: "chase: couldn't find puzzle 2, of 9 steps. Try other steps, more facts or a smaller --count.\n",
+    }
+
+    expect read_file("s/1-key.txt") is none
+  })
+}
+
+fn lesson(step_counts: [Int], names: Str) -> List<Turn> {
+  practiced = names.words().list()
+  List.filled_by(step_counts.size, at => Turn {
+    step_count: step_counts[at],
+    practiced: practiced[at],
+  })
+}
+
+test "a lesson's sheet takes its facts in turn, and is saved like any other" with scenarios {
+  set_time_limit(120s)
+  with_tool(() => {
+    first = saved(21, "--steps 2-5 --practice alternate,cointerior")
+    marker.mark_turns(
+      first,
+      every_name(),
+      lesson([2, 3, 3, 4, 4, 5], "alternate cointerior ".repeat(3)),
+    )
+
+    in_full = "--steps 2-5 --count 6 --facts all --practice alternate,cointerior"
+    expect first.plain_key.ends_with("\nchase --seed 21 {in_full}\n")
+    expect saved(21, in_full) == first
+    expect run_command("--seed 21 --steps 2-5 --practice cointerior,alternate --out sheets")
+      == refusal("21-worksheet.svg")
+    expect printout_of(21) == first
+  })
+}
+
+test "facts that the usual sheet seldom cites can be practiced" with scenarios {
+  set_time_limit(120s)
+  with_tool(() => {
+    printout = saved(22, "--practice quadrilateral,vertical")
+    marker.mark_turns(printout, every_name(), lesson([4; 6], "quadrilateral vertical ".repeat(3)))
+  })
+}
+
+test "a name that comes twice gets two turns, and all means each permitted fact" with scenarios {
+  set_time_limit(120s)
+  (list, names) = each(
+    ("triangle,triangle,line", "triangle triangle line triangle"),
+    ("all", "line triangle isosceles line"),
+  )
+
+  with_tool(() => {
+    printout = saved(3, "--facts isosceles,triangle,line -s 3 -n 4 --practice {list}")
+    marker.mark_turns(printout, ["line", "triangle", "isosceles"], lesson([3; 4], names))
+    expect printout.plain_key.ends_with(" --facts line,triangle,isosceles --practice {list}\n")
+  })
+}
+
+test "a fact that isn't permitted can't be practiced" with scenarios {
+  with_tool(() => {
+    expect run_command(
+      "--seed 1 --steps 3 --facts line,triangle,isosceles --practice line,exterior"
+    )
+      == CommandResult {
+        exit_code: 2,
+        stderr: "chase: --practice has exterior, which --facts doesn't permit (see --help)\n",
+      }
+  })
+}
+
+test "a practice puzzle that isn't found is named, and nothing takes its place" with scenarios {
+  set_time_limit(120s)
+  (options, missing) = each(
+    ("--facts square --practice square --out s", "1, of 2 steps, to practice square"),
+    ("--facts alternate,square --practice alternate,square", "2, of 2 steps, to practice square"),
+  )
+
+  with_tool(() => {
+    expect run_command("--seed 1 --steps 2 {options}") == CommandResult {
+      exit_code: 1,
+      stderr: "chase: couldn't find puzzle {missing}. Try other steps, more facts or a smaller --count.\n",
     }
 
     expect read_file("s/1-key.txt") is none
@@ -274,7 +353,7 @@ test "a wrong option is explained" with scenarios {
   })
 }
 
-fn unknown(option: Str, name: Str) -> CommandResult {
+fn unknown_name(option: Str, name: Str) -> CommandResult {
   CommandResult {
     exit_code: 2,
     stderr: "chase: {option} has {name}, but must be names from --list-facts, with commas between them (see --help)\n",
@@ -283,8 +362,9 @@ fn unknown(option: Str, name: Str) -> CommandResult {
 
 test "an unknown fact is named" with scenarios {
   (list, name) = each(("line,circle", "circle"), ("all,line", "all"), ("line,", `""`))
+  option = each("--facts", "--practice")
   with_tool(() => {
-    expect run_command("--seed 1 --facts {list}") == unknown("--facts", name)
+    expect run_command("--seed 1 {option} {list}") == unknown_name(option, name)
   })
 }
 

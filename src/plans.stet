@@ -1,16 +1,47 @@
 // What the teacher asks for on a sheet.
-import ./facts { Syllabus }
+import ./facts { Fact, Syllabus }
 import ./puzzles { StepCount }
 import ./ramps { Ramp }
 
 pub type PuzzleCount = Int where it >= 1
 
-pub data Plan { syllabus: Syllabus, steps: Ramp, count: PuzzleCount }
+pub data Plan { syllabus: Syllabus, steps: Ramp, count: PuzzleCount, practice: Practice? }
 
 // Puzzles' positions count from 0.
 pub fn Plan.steps_at(self, at: Int) -> StepCount { @steps.steps_at(at, @count) }
 
+pub fn Plan.fact_at(self, at: Int) -> Fact? {
+  turns = (try @practice).turns
+  turns[at % turns.size]
+}
+
 // Returns the command that makes the same sheet again.
 pub fn Plan.recipe(self, seed: Int) -> Text {
-  "chase --seed {seed} --steps {@steps} --count {@count} --facts {@syllabus}"
+  ending = @practice.map(practice => " --practice {practice}") else ""
+  "chase --seed {seed} --steps {@steps} --count {@count} --facts {@syllabus}{ending}"
+}
+
+// The facts that the puzzles take in turn. `is_all` says that they were asked for as "all".
+pub data Practice { turns: List<Fact>, is_all: Bool } where turns.size > 0
+
+pub data NotPermitted { fact: Fact }
+
+pub fn Practice.read(text: Str, syllabus: Syllabus) -> Practice {
+  claim if succeeds {
+    every fact in result.turns { syllabus.facts.has(fact) }
+  }
+
+  if text == "all" { return Practice { turns: syllabus.facts, is_all: true } }
+  turns = facts.read_list(text)
+  if turns.first_where(fact => not syllabus.covers(fact)) is some(fact) {
+    fail NotPermitted { fact }
+  }
+
+  Practice { turns, is_all: false }
+}
+
+pub Practice is Shown {
+  fn text(self) -> Text {
+    if @is_all { "all" } else { @turns.map(fact => fact.name).join(",") }
+  }
 }
