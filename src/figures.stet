@@ -21,7 +21,7 @@ fn Edge.joins(self, side: Side) -> Bool { side == (@from, @to) or side == (@to, 
 // The two ends of an edge or a line.
 pub type Side = (Point, Point)
 
-pub type ShapeKind = square | equilateral | isosceles | scalene | trapezoid
+pub type ShapeKind = square | equilateral | isosceles | scalene | trapezoid | quadrilateral
 
 // The corners go counterclockwise.
 pub data Shape { kind: ShapeKind, corners: List<Point> }

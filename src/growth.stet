@@ -2,7 +2,7 @@
 import random { Rng }
 import vectors { vec2 }
 import ./angles { Angle, Direction, Point, turn }
-import ./facts { Syllabus }
+import ./facts { Fact, Syllabus }
 import ./figures { Edge, Figure, Misfit, ShapeKind }
 import ./plane { Position, Segment }
 
@@ -13,6 +13,7 @@ pub type Piece =
   | isosceles_on_leg
   | scalene
   | trapezoid
+  | quadrilateral  // with no parallel sides
   | parallel_line  // through a corner, and parallel to another side
   | parallel_cut   // across a shape, and parallel to one of its sides
   | cut            // from a corner or a side, across a shape
@@ -32,7 +33,8 @@ fn Piece.weight(self, syllabus: Syllabus) -> F64 {
     :trapezoid => (has_parallels, 1.5)
     :parallel_line | :parallel_cut => (has_parallels, 3.0)
     :scalene | :cut | :extension | :bow_tie => (true, 2.0)
-    :join => (true, 6.0)  // Most joins don't fit.
+    :quadrilateral => (false, 0.0)  // It only starts a figure that practices it.
+    :join => (true, 6.0)            // Most joins don't fit.
   }
 
   if is_useful { weight } else { 0.0 }
@@ -52,14 +54,20 @@ const first_pieces: List<Piece> = [
   :trapezoid,
 ]
 
-// Returns a figure of one shape, whose first side is 1 long.
-pub fn start(syllabus: Syllabus, edit rng: Rng) -> Figure {
+// Returns a figure of one shape, whose first side is 1 long. Other facts give the angles of a
+// square or a trapezoid just as quickly, so it takes a plain quadrilateral to practice that sum.
+pub fn start(syllabus: Syllabus, edit rng: Rng, practiced: Fact? = none) -> Figure {
   var base = Figure()
   left = base.add_point(vec2(0.0, 0.0))
   right = base.add_point(vec2(1.0, 0.0))
   _ = base.connect(left, right) catch _ { panic("a level line runs at 0°") }
   loop {
-    piece = choose(first_pieces, syllabus, edit rng)
+    piece = if practiced == :quadrilateral {
+      Piece.quadrilateral
+    } else {
+      choose(first_pieces, syllabus, edit rng)
+    }
+
     if attached(base, piece, edit rng) is some(figure) { return figure }
   }
 }
@@ -83,6 +91,7 @@ fn attach(edit figure: Figure, piece: Piece, edit rng: Rng) fails Misfit {
     :isosceles_on_leg => add_isosceles_on_leg(edit figure, edit rng)
     :scalene => add_scalene(edit figure, edit rng)
     :trapezoid => add_trapezoid(edit figure, edit rng)
+    :quadrilateral => add_quadrilateral(edit figure, edit rng)
     :parallel_line => add_parallel_line(edit figure, edit rng)
     :parallel_cut => add_parallel_cut(edit figure, edit rng)
     :cut => add_cut(edit figure, edit rng)
@@ -258,6 +267,27 @@ fn add_trapezoid(edit figure: Figure, edit rng: Rng) {
   site.build(edit figure, :trapezoid, [c, d])
   figure.mark_parallel((a, b), (c, d))
   if at_start + at_end == 180 { figure.mark_parallel((b, c), (d, a)) }
+}
+
+fn add_quadrilateral(edit figure: Figure, edit rng: Rng) {
+  site = open_site(figure, edit rng)
+  at_a = site.choose_angle(figure, 55, 125, edit rng)
+  at_b = site.reversed().choose_angle(figure, 55, 125, edit rng)
+  at_d = rng.between(55, 135)
+
+  // No two sides could be taken for parallels.
+  if [at_b, at_d].any(beside => (at_a + beside - 180).abs() < min_bend_degrees) { fail Misfit {} }
+
+  ad = length_between(0.7, 1.1, edit rng)
+  at_c = 360 - at_a - at_b - at_d
+  if not 50 <= at_c <= 140 { fail Misfit {} }
+  bc = (ad * sine(at_d) - sine(at_a + at_d)) / sine(at_c)
+  cd = (sine(at_b) - ad * sine(at_a + at_b)) / sine(at_c)
+  if min(bc, cd) < 0.5 { fail Misfit {} }
+
+  c = figure.add_point(site.reversed().toward(figure, at_b, bc))
+  d = figure.add_point(site.toward(figure, at_a, ad))
+  site.build(edit figure, :quadrilateral, [c, d])
 }
 
 fn length_between(low: F64, high: F64, edit rng: Rng) -> F64 { low + (high - low) * rng.float() }

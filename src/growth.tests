@@ -43,6 +43,15 @@ test "every kind of piece can be attached" {
   expect fitted > 0
 }
 
+test "a figure that practices quadrilaterals starts with one that has no parallels" (seed: Int) {
+  var rng = random.new(seed)
+  sides = start(Syllabus.everything(), edit rng, :quadrilateral).edges.map(edge => edge.direction)
+  expect sides.size == 4
+  for at, side in sides {
+    for other in sides[..at] { expect 10 <= (side - other).floor_mod(180) <= 170 }
+  }
+}
+
 test "lines that cross, and a bend that looks straight, are untidy" {
   var house = samples.house()
   expect is_tidy(house)

@@ -18,11 +18,12 @@ pub table color(role: Role) -> Str {
 
 // These are pale enough to photocopy.
 table tint(kind: ShapeKind) -> Str {
-  :square      => "#fdf3d7"
-  :equilateral => "#e6f4e4"
-  :isosceles   => "#efeaf8"
-  :scalene     => "#eef3f6"
-  :trapezoid   => "#e3f4f4"
+  :square        => "#fdf3d7"
+  :equilateral   => "#e6f4e4"
+  :isosceles     => "#efeaf8"
+  :scalene       => "#eef3f6"
+  :trapezoid     => "#e3f4f4"
+  :quadrilateral => "#f8efe9"
 }
 
 pub fn picture(puzzle: Puzzle, shows_steps: Bool) -> Html {

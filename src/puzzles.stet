@@ -127,7 +127,7 @@ type Search {
 
 // Looks for a puzzle after each piece that's added.
 fn Search.try_new_figure(edit self, edit rng: Rng) {
-  var figure = growth.start(@syllabus, edit rng), pieces = 1
+  var figure = growth.start(@syllabus, edit rng, @practiced), pieces = 1
   for _ in 0..5 * max_pieces {
     figure = growth.grown(figure, @syllabus, edit rng) else continue
     @try_givens(drawings.draw(drawings.leveled(figure)) else return, edit rng)
@@ -141,12 +141,18 @@ fn Search.try_givens(edit self, drawing: Drawing, edit rng: Rng) {
   solver = Solver(survey.relations_in(figure), @syllabus)
   markable = solver.angles.filter(angle => can_be_marked(angle, figure))
   for _ in 0..draws_of_givens {
-    givens = choose_givens(solver, markable, rng.between(1, min(@step_count, 4) + 1), edit rng)
+    givens = choose_givens(solver, markable, @count_of_givens(edit rng), edit rng)
     for chain in solver.chains(givens, @step_count) {
       if chain.givens.is_empty() or not markable.has(chain.target()) { continue }
       @consider(chain, drawing)
     }
   }
+}
+
+fn Search.count_of_givens(self, edit rng: Rng) -> Size {
+  // A quadrilateral's sum takes three known angles, which fewer givens seldom lead to.
+  if @practiced == :quadrilateral { return rng.between(3, 5) }
+  rng.between(1, min(@step_count, 4) + 1)
 }
 
 // Keeps this puzzle if it's the best so far, and is fit to set. The slowest tests come last.

@@ -50,6 +50,19 @@ test "facts that lead nowhere make no puzzle" {
   expect make(Syllabus { facts: [:square] }, 2, edit rng) is none
 }
 
+test "most short puzzles on quadrilaterals have at most two spare lines" {
+  set_time_limit(120s)
+  var rng = random.new(1), lean = 0
+  for _ in 0..20 {
+    puzzle =
+      make(Syllabus.everything(), 2, edit rng, :quadrilateral) else panic("every seed has a puzzle")
+    figure = puzzle.drawing.figure
+    if figure.edges.count(edge => not is_used(edge, puzzle.chain, figure)) <= 2 { lean += 1 }
+  }
+
+  expect lean >= 16
+}
+
 test "most puzzles use every line that's drawn" {
   var rng = random.new(1), lean = 0
   for _ in 0..40 {
