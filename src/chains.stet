@@ -72,6 +72,9 @@ pub fn Chain.target(self) -> Angle {
   @steps.last()?.angle else panic("a finished chain has steps")
 }
 
+// Returns every fact that's cited, in order, with any repeats.
+pub fn Chain.citations(self) -> List<Fact> { @steps.flat_map(step => step.relation.reason.facts()) }
+
 // Returns the position of the first step that cites the fact.
 pub fn Chain.first_citing(self, fact: Fact) -> Size? {
   @steps.find_where(step => step.relation.reason.facts().has(fact))

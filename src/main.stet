@@ -4,7 +4,7 @@ import io
 import random
 import ./facts { Syllabus }
 import ./plans { Plan, Practice, PuzzleCount }
-import ./puzzles { Likeness, Puzzle }
+import ./puzzles { Puzzle, Taken }
 import ./ramps { Ramp }
 import ./sheets { Batch }
 
@@ -99,9 +99,9 @@ fn make_batch(plan: Plan, seed: Seed) -> Batch {
     }
   }
 
-  var made = List<Puzzle>(), taken = Set<Likeness>()
+  var made = List<Puzzle>(), taken = Taken()
   for number in 0..plan.count {
-    invariant every earlier in made { taken.has(earlier.likeness()) }
+    invariant every earlier in made { taken.likenesses.has(earlier.likeness()) }
 
     var rng = random.stream(seed, number)
     puzzle = puzzles.make(
@@ -115,7 +115,7 @@ fn make_batch(plan: Plan, seed: Seed) -> Batch {
       puzzles.copies_are_alike(earlier, puzzle)
     }
 
-    taken.add(puzzle.likeness())
+    taken.add(puzzle)
     made.push(puzzle)
   }
 

@@ -171,6 +171,26 @@ test "a name that comes twice gets two turns, and all means each permitted fact"
   })
 }
 
+test "six puzzles on any one fact all need it, and cite their facts in six orders" with scenarios {
+  set_time_limit(120s)
+  name = each(facts.Fact.all).name
+  with_tool(() => {
+    printout = saved(4, "--steps 3 --practice {name}")
+    marker.mark_turns(printout, every_name(), lesson([3; 6], "{name} ".repeat(6)))
+    expect marker.count_orders(printout) == 6
+  })
+}
+
+// These facts have three orders of two steps that cite `line`.
+test "a practice sheet uses each order that there is, and then repeats them" with scenarios {
+  set_time_limit(120s)
+  with_tool(() => {
+    printout = saved(4, "--steps 2 --facts line,triangle --practice line")
+    marker.mark_turns(printout, ["line", "triangle"], lesson([2; 6], "line ".repeat(6)))
+    expect marker.count_orders(printout) == 3
+  })
+}
+
 test "a fact that isn't permitted can't be practiced" with scenarios {
   with_tool(() => {
     expect run_command(

@@ -44,6 +44,13 @@ pub fn mark_turns(printout: Printout, facts: [Text], turns: [Turn]) -> ignorable
   cited
 }
 
+// Counts the different orders in which the keys cite their facts.
+pub fn count_orders(printout: Printout) -> Int {
+  Set.of(
+    printout.puzzles().map(puzzle => puzzle.steps.flat_map(step => facts_in(step.reason)))
+  ).size
+}
+
 // These are the same for two puzzles that differ only in lettering, position or spare lines.
 fn measurements(figure: Paper) -> List<List<Int>> {
   [figure.arced("given"), figure.arced("target")].map(

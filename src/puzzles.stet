@@ -78,31 +78,55 @@ pub proof fn copies_are_alike(one: Puzzle, other: Puzzle) {
   claim if have_same_numbers(one, other) { one.likeness() == other.likeness() }
 }
 
+// What the puzzles that are on a sheet already have used up.
+pub type Taken {
+  pub readonly likenesses: Set<Likeness> = Set(),
+
+  // How many keys cite these facts in this order.
+  orders: Map<List<Fact>, Int> = Map(),
+
+  // Each fact and length for which an order had to be repeated.
+  exhausted: Set<(Fact, Int)> = Set(),
+}
+
+pub fn Taken.new() -> Taken { Taken {} }
+
+pub fn Taken.add(edit self, puzzle: Puzzle) {
+  @likenesses.add(puzzle.likeness())
+
+  // Only practice sheets vary their orders.
+  fact = puzzle.practiced else return
+  if @repeats(puzzle.chain) > 0 { @exhausted.add((fact, puzzle.chain.steps.size)) }
+  @orders.increment(puzzle.chain.citations())
+}
+
+fn Taken.repeats(self, chain: Chain) -> Int { @orders.get(chain.citations()) else 0 }
+
 // Comparing more figures leaves fewer idle lines, but makes the puzzles more alike.
 const figures_to_compare = 30
+const figures_before_repeating_an_order = 2_000
 const figures_before_giving_up = 10_000
 const max_pieces = 8
 const draws_of_givens = 6
 
 // Returns none if no figure had such a puzzle, as when there are too few facts for so many steps.
-// `taken` has the likenesses of the puzzles that are on the sheet already.
 pub fn make(
   syllabus: Syllabus,
   step_count: StepCount,
   edit rng: Rng,
   practiced: Fact? = none,
-  taken: Set<Likeness> = Set(),
+  taken: Taken = Taken(),
 ) -> Puzzle? {
   claim if result is some(puzzle) { is_as_asked(puzzle, syllabus, step_count) }
   claim if result is some(puzzle) { puzzle.practiced == practiced and needs_its_fact(puzzle) }
   claim if result is some(puzzle) { is_fair(puzzle) }
   claim if result is some(puzzle) { needs_every_given(puzzle) }
   claim if result is some(puzzle) { is_readable(puzzle) }
-  claim if result is some(puzzle) { not taken.has(puzzle.likeness()) }
+  claim if result is some(puzzle) { not taken.likenesses.has(puzzle.likeness()) }
 
   var search = Search { syllabus, step_count, practiced, taken }
   for tried in 0..figures_before_giving_up {
-    if tried >= figures_to_compare and search.best is not none { break }
+    if search.best is some(best) and tried >= search.figures_to_try(best) { break }
     search.try_new_figure(edit rng)
   }
 
@@ -113,7 +137,7 @@ type Search {
   syllabus: Syllabus,
   step_count: StepCount,
   practiced: Fact?,
-  taken: read Set<Likeness>,
+  taken: read Taken,
   best: Puzzle? = none,
 }
   claim if @best is some(puzzle) {
@@ -123,7 +147,23 @@ type Search {
   claim if @best is some(puzzle) { is_fair(puzzle) }
   claim if @best is some(puzzle) { needs_every_given(puzzle) }
   claim if @best is some(puzzle) { is_readable(puzzle) }
-  claim if @best is some(puzzle) { not @taken.has(puzzle.likeness()) }
+  claim if @best is some(puzzle) { not @taken.likenesses.has(puzzle.likeness()) }
+
+// Returns how many figures to try before settling for this puzzle. Once a long search has found no
+// new order, later puzzles of that kind don't wait for one.
+fn Search.figures_to_try(self, best: Puzzle) -> Int {
+  fact = @practiced else return figures_to_compare
+  if @taken.repeats(best.chain) == 0 or @taken.exhausted.has((fact, @step_count)) {
+    return figures_to_compare
+  }
+
+  figures_before_repeating_an_order
+}
+
+// An order that the sheet has used less counts for more than any merit.
+fn Search.rank(self, chain: Chain, figure: Figure) -> (Int, Int) {
+  (-@taken.repeats(chain), merit(chain, figure))
+}
 
 // Looks for a puzzle after each piece that's added.
 fn Search.try_new_figure(edit self, edit rng: Rng) {
@@ -162,11 +202,11 @@ fn Search.consider(edit self, chain: Chain, drawing: Drawing) {
 
   figure = drawing.figure
   if @practiced is some(fact) and chain.first_citing(fact) is none { return }
-  if @best is some(best) and merit(chain, figure) <= merit(best.chain, best.drawing.figure) {
+  if @best is some(best) and @rank(chain, figure) <= @rank(best.chain, best.drawing.figure) {
     return
   }
 
-  if @taken.has(likeness_of(chain)) { return }
+  if @taken.likenesses.has(likeness_of(chain)) { return }
   if not chain.givens.all(given => chain.depends_on(given)) { return }
   placed = labels.arrange(drawing, chain) catch labels.Crowded {} { return }
   if @practiced is some(fact) and has_way_round(fact, chain, figure) { return }
