@@ -285,6 +285,26 @@ test "each run is fresh, and the command at its foot repeats it" with scenarios 
   })
 }
 
+test "the command at the foot fits the page and repeats the sheet, however long it is"
+    with scenarios {
+  set_time_limit(120s)
+  names = every_name()[1..].join(",")
+  ending = [
+    "",
+    " --practice all",
+    " --practice {names}",
+    " --practice point{",square".repeat(300)}",
+  ][each(0..4)]
+  with_tool(() => {
+    most = Int.max_value()
+    options = "--steps 3-{most} --count 1 --facts {names}{ending}"
+    printout = saved(most, options)
+    foot = pages.foot_of(printout.worksheet)
+    expect foot == "chase --seed {most} {options}" == pages.foot_of(printout.illustrated_key)
+    expect run_command(foot.trim_prefix("chase ")).stdout == printout.worksheet
+  })
+}
+
 // If this changes, the command on a worksheet that's been printed may no longer give its key.
 test "a seed still makes the puzzle in the README" with scenarios {
   with_tool(() => {

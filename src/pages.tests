@@ -51,7 +51,7 @@ pub fn Printout.puzzles(self) -> List<PrintedPuzzle> {
   body = after("{@code()}\n\n", @plain_key)
   var keys = body.split_text("\n\n").list()
   recipe = (keys.pop() else panic("a key ends with its command")).trim()
-  expect @worksheet.contains(">{recipe}<") and @illustrated_key.contains(">{recipe}<")
+  expect foot_of(@worksheet) == recipe and foot_of(@illustrated_key) == recipe
   expect keys.size == questions.size and key_panels.size == 2 * questions.size
 
   List.filled_by(questions.size, at => {
@@ -68,6 +68,25 @@ pub fn Printout.puzzles(self) -> List<PrintedPuzzle> {
       key_words: key_panels[2 * at + 1].words(),
     }
   })
+}
+
+// Returns the command at the foot. Each of its rows has to be on the page, and below all else.
+pub fn foot_of(page: Str) -> Text {
+  element = page.lines().last_where(line => line.starts_with("<text")) else panic("a page has text")
+  spans = element.split_text("<tspan").list()
+  font_size = number_in(attribute(element, "font-size"))
+  var command = ""
+  var depth =
+    panels_on(page).map(panel => panel.far_corner().y).max() else panic("a page has panels")
+  for row in spans.last_items(max(spans.size - 1, 1)) {
+    (start, text) = (spot_of(row, "x", "y"), between(row, ">", "<"))
+    room = spot_of(page, "width", "height") - start - vec2(font_size * width_in_ems(text), 0.0)
+    expect [start.x, start.y - depth, room.x, room.y].all(margin => margin >= font_size)
+    command += text
+    depth = start.y
+  }
+
+  command
 }
 
 fn steps_in(lines: [Str]) -> List<PrintedStep> {

@@ -16,6 +16,8 @@ const column_width = boards.width + margin
 const page_width = 2 * column_width + margin
 const header_height = 84
 const line_height = 18
+const foot_line_height = 13
+const foot_row_characters = 140
 const gray = "#5a6572"
 
 // Some markup, and how far down the page it reaches.
@@ -124,7 +126,9 @@ pub fn Batch.plain_key(self) -> Text {
 fn Batch.name(self) -> Text { "Sheet {codes.code_of(@puzzles)}" }
 
 fn Batch.page(self, heading: Str, instruction: Str, body: Column) -> Text {
-  height = body.height + 34
+  rows = foot_rows(@recipe)
+  foot_top = body.height + 18
+  height = foot_top + foot_line_height * (rows.size - 1) + 16
   svg: Html = """
     <svg xmlns='http://www.w3.org/2000/svg' width='{page_width}' height='{height}' viewBox='0 0 {page_width} {height}' font-family='Helvetica, Arial, sans-serif' fill='{ink}'>
     <title>{heading}</title>
@@ -132,9 +136,33 @@ fn Batch.page(self, heading: Str, instruction: Str, body: Column) -> Text {
     <text x='{margin}' y='44' font-size='24' font-weight='bold'>{heading}</text>
     <text x='{page_width - margin}' y='44' font-size='18' text-anchor='end'>{@name()}</text>
     <text x='{margin}' y='68' font-size='15' fill='{gray}'>{instruction}</text>
-    {body.parts}<text x='{margin}' y='{height - 16}' font-size='10' fill='{gray}'>{@recipe}</text>
+    {body.parts}<text x='{margin}' y='{foot_top}' font-size='10' fill='{gray}'>{foot(rows, foot_top)}</text>
     </svg>
 
     """
   svg.xml()
+}
+
+// Only --practice can make a command too long for one row. It's broken before that option or after
+// a comma in its list.
+fn foot_rows(recipe: Str) -> List<Text> {
+  cut = recipe.find_bytes("--practice") else recipe.size
+  var rows: List<Text> = [recipe[..cut]]
+  for piece in recipe[cut..].replace(",", ",\n").lines() {
+    if rows[rows.size - 1].size + piece.size > foot_row_characters { rows.push("") }
+    rows[rows.size - 1] += piece
+  }
+
+  rows
+}
+
+// The rows are spans of one text with nothing between them, so that they're copied as one line.
+fn foot(rows: [Text], top: Int) -> Html {
+  if rows is [only] { return "{only}" }
+  var spans = List<Html>()
+  for at, row in rows {
+    spans.push("<tspan x='{margin}' y='{top + at * foot_line_height}'>{row}</tspan>")
+  }
+
+  "{spans}"
 }
