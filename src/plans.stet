@@ -15,6 +15,12 @@ pub fn Plan.fact_at(self, at: Int) -> Fact? {
   turns[at % turns.size]
 }
 
+// The first puzzles take the facts in the list's order, and the rest go round again.
+pub proof fn facts_take_turns(plan: Plan, practice: Practice, at: Size) {
+  require plan.practice == practice
+  claim plan.fact_at(at) == (practice.turns.get(at) else plan.fact_at(at - practice.turns.size))
+}
+
 // Returns the command that makes the same sheet again.
 pub fn Plan.recipe(self, seed: Int) -> Text {
   ending = @practice.map(practice => " --practice {practice}") else ""
