@@ -36,7 +36,7 @@ None.
 - `alternate` and `cointerior` cover only the angles between the parallels.
 - Lines count as parallel only if they have arrows, even when they're a square's opposite sides.
 - A figure may have a line or a mark that its key doesn't need. It has no squares, ticks or arrows
-  unless a permitted fact is about them. One that practices `quadrilateral` grows from a
+  unless a permitted fact is about them. One that practices `quadrilateral` may grow from a
   quadrilateral with no parallel sides.
 - A ticked side has no other point along it, and lines meet only at lettered points. No bend is
   less than 10° from straight. The question names each square that was attached, and each line

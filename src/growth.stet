@@ -2,7 +2,7 @@
 import random { Rng }
 import vectors { vec2 }
 import ./angles { Angle, Direction, Point, turn }
-import ./facts { Fact, Syllabus }
+import ./facts { Syllabus }
 import ./figures { Edge, Figure, Misfit, ShapeKind }
 import ./plane { Position, Segment }
 
@@ -54,20 +54,15 @@ const first_pieces: List<Piece> = [
   :trapezoid,
 ]
 
-// Returns a figure of one shape, whose first side is 1 long. Other facts give the angles of a
-// square or a trapezoid just as quickly, so it takes a plain quadrilateral to practice that sum.
-pub fn start(syllabus: Syllabus, edit rng: Rng, practiced: Fact? = none) -> Figure {
+// Returns a figure of one shape, whose first side is 1 long. It's chosen at random, unless it's
+// given.
+pub fn start(syllabus: Syllabus, edit rng: Rng, shape: Piece? = none) -> Figure {
   var base = Figure()
   left = base.add_point(vec2(0.0, 0.0))
   right = base.add_point(vec2(1.0, 0.0))
   _ = base.connect(left, right) catch _ { panic("a level line runs at 0°") }
   loop {
-    piece = if practiced == :quadrilateral {
-      Piece.quadrilateral
-    } else {
-      choose(first_pieces, syllabus, edit rng)
-    }
-
+    piece = shape else choose(first_pieces, syllabus, edit rng)
     if attached(base, piece, edit rng) is some(figure) { return figure }
   }
 }

@@ -43,7 +43,7 @@ test "every kind of piece can be attached" {
   expect fitted > 0
 }
 
-test "a figure that practices quadrilaterals starts with one that has no parallels" (seed: Int) {
+test "a plain quadrilateral has no sides that look parallel" (seed: Int) {
   var rng = random.new(seed)
   sides = start(Syllabus.everything(), edit rng, :quadrilateral).edges.map(edge => edge.direction)
   expect sides.size == 4

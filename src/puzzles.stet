@@ -128,6 +128,9 @@ pub fn make(
   for tried in 0..figures_before_giving_up {
     if search.best is some(best) and tried >= search.figures_to_try(best) { break }
     search.try_new_figure(edit rng)
+
+    // The usual figures seldom need this sum, since other facts give their angles as quickly.
+    if practiced == :quadrilateral { search.try_new_figure(edit rng, :quadrilateral) }
   }
 
   search.best
@@ -166,8 +169,8 @@ fn Search.rank(self, chain: Chain, figure: Figure) -> (Int, Int) {
 }
 
 // Looks for a puzzle after each piece that's added.
-fn Search.try_new_figure(edit self, edit rng: Rng) {
-  var figure = growth.start(@syllabus, edit rng, @practiced), pieces = 1
+fn Search.try_new_figure(edit self, edit rng: Rng, first_shape: growth.Piece? = none) {
+  var figure = growth.start(@syllabus, edit rng, first_shape), pieces = 1
   for _ in 0..5 * max_pieces {
     figure = growth.grown(figure, @syllabus, edit rng) else continue
     @try_givens(drawings.draw(drawings.leveled(figure)) else return, edit rng)

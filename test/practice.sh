@@ -22,3 +22,6 @@ done
 # The orders soon run out. A long search for a new one at every puzzle would take minutes.
 timeout 60 "$PROGRAM" --seed 5 --steps 2 --count 200 --practice square --print text > out
 test "$(grep -c '(practices square in step 1)' out)" = 200
+
+# These facts have such puzzles, but seldom on a figure that starts with a plain quadrilateral.
+"$PROGRAM" --seed 1 --steps 4 --facts square,quadrilateral --practice quadrilateral > out
