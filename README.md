@@ -44,13 +44,61 @@ search gives up, which can take some seconds, the command says so, saves nothing
 exits with 2 for an option that's wrong or given twice, and with 3 if it can't write or a file is in
 the way.
 
+## A lesson's sheet
+`--practice` asks for today's facts, and `--steps LOW-HIGH` goes from easy to hard. Either works alone.
+
+    $ out/chase --seed 21 --steps 2-4 --count 3 --practice alternate,cointerior --print text
+    Sheet 302112
+
+    Puzzle 1: x = 44° (practices alternate in step 2)
+    Given ∠ABC = 68°.
+     1. ∠ACB = 180° − 68° − 68° = 44°
+        Base angles of an isosceles triangle are equal (AC = BC). Angles in a triangle add up to 180°.
+     2. x = ∠CBD = ∠ACB = 44°
+        Alternate angles on parallel lines are equal (AC ∥ DE).
+
+    Puzzle 2: x = 154° (practices cointerior in step 1)
+    Given ∠ALH = 64°.
+     1. ∠BAL = 180° − 64° = 116°
+        Co-interior angles on parallel lines add up to 180° (AB ∥ HL).
+     2. ∠BAD = 90°
+        Each angle of a square is 90° (ABCD).
+     3. x = ∠DAL = 360° − 116° − 90° = 154°
+        Angles around a point add up to 360° (A).
+
+    Puzzle 3: x = 42° (practices alternate in step 4)
+    Given ∠CDE = 49° and ∠DEH = 145°.
+     1. ∠DCE = 145° − 49° = 96°
+        An exterior angle of a triangle is the sum of the two opposite interior angles (CDE).
+     2. ∠ACB = ∠DCE = 96°
+        Vertically opposite angles are equal.
+     3. ∠ABC = (180° − 96°) ÷ 2 = 42°
+        Base angles of an isosceles triangle are equal (AC = BC). Angles in a triangle add up to 180°.
+     4. x = ∠BAF = ∠ABC = 42°
+        Alternate angles on parallel lines are equal (AF ∥ BD).
+
+    chase --seed 21 --steps 2-4 --count 3 --facts all --practice alternate,cointerior
+
+The puzzles take the facts in turn, going round again. Name one twice for more turns, or write `all`
+for each permitted fact. A puzzle *needs* its fact: the other permitted facts offer no way to x in as
+few steps. Both keys say what's practiced, and the questions don't, though the command at the foot does.
+
+The keys cite their facts in different orders, unless no new order can be found. That happens with
+few facts, on a long sheet, and for `square` or `equilateral` at 2 steps.
+
+A ramp's steps rise evenly, with halves rounded down, so `2-5` gives six puzzles 2, 3, 3, 4, 4 and 5.
+If a puzzle isn't found, the message gives its number, steps and fact, and nothing takes its place.
+
 ## How sure it is
 The proofs about puzzles cover those that the command has made, before it prints them. They take each
 line's direction as it's recorded, and don't promise that the search finds anything.
 
 **Proved:**
 - A sheet has as many puzzles as you asked for, each with one to five givens.
-- No two of them have both the same sizes for their givens and the same answer, so none is a copy.
+- The puzzles take the practice list's facts in turn. Each one's steps on a ramp are the nearest whole
+  number to an even rise, with halves rounded down, and never fall. Reading the list and the range from
+  the command line is only tested.
+- No two puzzles have both the same sizes for their givens and the same answer, so none is a copy.
 - Neither x nor a given is a right angle, or has a line from its corner running through it.
 - No other whole number for x agrees with the givens and with the sums in the key.
 - A figure has as many letters as points, as many sizes as givens, one x, and as many step numbers as
@@ -66,7 +114,9 @@ checks, and the command stops if one fails:
 - Every fact that a step cites is one that you permitted.
 - Each step's sum is true of the figure's whole-degree angles, and uses only the givens and earlier
   steps.
-- The key has as many steps as you asked for.
+- The key has as many steps as you asked for that puzzle.
+- A practice puzzle's key cites its fact, and a search has found no way round it in as few steps. (One
+  that fails is just passed over.) That the search misses no way is only tested.
 - No given cancels. Leave any one out, and the others and the key's sums allow a different x. (A
   puzzle in which one does cancel is just passed over.)
 
@@ -78,14 +128,18 @@ keys, and measures the figures. It checks that:
 - The equal sides and parallel lines that a key relies on are marked, and every mark and all
   that the question says is true.
 - The illustrated key says what the plain one does, and each step's number is on that step's arc.
+- Both keys name the practiced fact, and the first step that cites it.
+- The whole command at the foot is on the page.
 - When the printed sums are worked with a letter for each given, every letter is still in x.
 - There's no shorter way to x, even by reflex angles, and no way of any length that leaves out a given.
+  There's no way as short as the key's without the practiced fact.
   The command searches for those too, but its searches aren't proved. The marker finds the
   relations afresh from the picture, and works the puzzle itself.
 
-It's also only tested that a larger `--count` just adds puzzles, that the code changes with the
-puzzles and with nothing else, and that a saved worksheet has its own keys despite a full disk, a kill
-or a second run. Two different sheets share a code by chance about once in a million.
+It's also only tested that a larger `--count` just adds puzzles unless there's a ramp, that six puzzles
+on one fact come quickly and in different orders, that the code changes with the puzzles and with
+nothing else, and that a saved worksheet has its own keys despite a full disk, a kill or a second run.
+Two different sheets share a code by chance about once in a million.
 
 ## The code
 | In src/ | Job |
@@ -94,6 +148,7 @@ or a second run. Two different sheets share a code by chance about once in a mil
 | facts, relations, survey | record how its angles relate |
 | solver, chains | find steps, and check them |
 | drawings, labels, boards | fit the marks and labels, or call the figure crowded |
+| plans, ramps | say how many steps each puzzle has, and what it practices |
 | puzzles | try figures, givens and targets, and keep the best |
 | wording, pictures, codes, sheets, main | write it all out |
 
