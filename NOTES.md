@@ -20,8 +20,10 @@ None.
 11. A worksheet and its two keys show the same code.
 12. Every puzzle on a practice sheet needs the fact whose turn it is. Its key cites it, and the other
     permitted facts offer no way to x in as few steps, even by reflex angles.
-13. Every rule for puzzles, codes and saving holds on ramps and practice sheets too. If a puzzle isn't
-    found, no other fact or length takes its place, and nothing is printed or saved.
+13. Every rule for puzzles, codes and saving holds on ramps, practice sheets and swapped sheets too. If
+    a puzzle isn't found, no other fact or length takes its place, and nothing is printed or saved.
+14. A swap changes the puzzle that I named, and no other.
+15. A swap never brings back a puzzle that I swapped out of that place.
 
 ## Other rules
 - Figures are to scale.
@@ -49,13 +51,18 @@ None.
 - Two puzzles count as the same if their givens and their x have the same sizes, whatever their
   figures. If too few different ones are found, nothing is printed or saved.
 - A puzzle depends on the seed, its number, the facts, its steps, any fact that it practices and the
-  puzzles before it. So a larger `--count` only adds puzzles, except on a ramp. After an update, a
-  seed may make other puzzles.
+  puzzles before it. So a larger `--count` only adds puzzles, except on a ramp or with `--swap`, since
+  a fresh puzzle also depends on those after it, and on earlier swaps. After an update, a seed may make
+  other puzzles.
+- A puzzle that I swapped out doesn't come back in another place on that sheet either.
 - A key's order is every fact that it cites, from top to bottom, with any repeats. A step that cites
   two counts as `isosceles` and then `triangle`. A practice sheet repeats an order only once a long
-  search has found no new one for that fact and that many steps.
+  search has found no new one for that fact and that many steps. A swap keeps to that, and may use
+  the order of a puzzle that was swapped out.
 - The command at the foot has `--practice` as I gave it, without spaces, so `all` stays `all`. On a
   picture, a long one goes on more rows, and a row that ends with a comma runs on with no space.
+- A number in `--swap` is digits alone. Spaces around it and zeros before it are left out of the foot
+  and the files' names. A refusal names the first item that isn't a puzzle's number.
 - A refused list's message names the first unknown name, or else the first that isn't permitted.
   Among other names, `all` is unknown.
 - A sheet's code depends on its puzzles alone: their order, figures, marks, letters, givens and x. The
