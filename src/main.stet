@@ -1,10 +1,10 @@
 // The command line. No other module reads or writes anything.
 import cli
 import io
-import random
+import ./drafts { Draft, NoPuzzle }
 import ./facts { Syllabus }
 import ./plans { Plan, Practice, PuzzleCount }
-import ./puzzles { Puzzle, Taken }
+import ./puzzles
 import ./ramps { Ramp }
 import ./sheets { Batch }
 
@@ -63,34 +63,10 @@ fn unknown_in(option: Literal, name: Str) -> cli.Error {
   )
 }
 
-// The search gave up after it had made this many puzzles.
-data NoPuzzle { plan: Plan, made: Size }
-
-fn NoPuzzle.message(self) -> LogLine {
-  steps = @plan.steps_at(@made)
-  advice: LogLine = "Try other steps, more facts or a smaller --count."
-  if @plan.fact_at(@made) is some(fact) {
-    "couldn't find puzzle {@made + 1}, of {steps} steps, to practice {fact.name}. {advice}"
-  } else if not @plan.steps.is_level() {
-    "couldn't find puzzle {@made + 1}, of {steps} steps. {advice}"
-  } else if @made > 0 {
-    "found only {@made} of {@plan.count} different puzzles. Try a smaller --count or more facts."
-  } else {
-    "found no readable puzzle of {steps} steps with those facts. Try fewer steps or more facts."
-  }
-}
-
 fn make_batch(plan: Plan, seed: Seed) -> Batch {
   claim if succeeds { result.puzzles.size == plan.count }
   claim if succeeds {
-    every at, puzzle in result.puzzles {
-      puzzles.is_as_asked(puzzle, plan.syllabus, plan.steps_at(at))
-        and puzzle.practiced == plan.fact_at(at)
-        and puzzles.needs_its_fact(puzzle)
-        and puzzles.is_fair(puzzle)
-        and puzzles.needs_every_given(puzzle)
-        and puzzles.is_readable(puzzle)
-    }
+    every at, puzzle in result.puzzles { drafts.suits(puzzle, plan, at) }
   }
 
   claim if succeeds {
@@ -99,27 +75,8 @@ fn make_batch(plan: Plan, seed: Seed) -> Batch {
     }
   }
 
-  var made = List<Puzzle>(), taken = Taken()
-  for number in 0..plan.count {
-    invariant every earlier in made { taken.likenesses.has(earlier.likeness()) }
-
-    var rng = random.stream(seed, number)
-    puzzle = puzzles.make(
-      plan.syllabus,
-      plan.steps_at(number),
-      edit rng,
-      plan.fact_at(number),
-      taken,
-    ) else fail NoPuzzle { plan, made: made.size }
-    prove every earlier in made { not puzzles.have_same_numbers(earlier, puzzle) } by {
-      puzzles.copies_are_alike(earlier, puzzle)
-    }
-
-    taken.add(puzzle)
-    made.push(puzzle)
-  }
-
-  Batch { puzzles: made, recipe: plan.recipe(seed) }
+  draft = Draft(plan, seed)
+  Batch { puzzles: draft.puzzles, recipe: plan.recipe(seed) }
 }
 
 // A file of this name is already there, and isn't what would be saved.
