@@ -1,9 +1,16 @@
-// The puzzles of a sheet, as they're chosen to suit its plan.
-import random
+// The puzzles of a sheet, as they're chosen to suit its plan and then swapped.
+import random { Rng }
 import ./plans { Plan }
 import ./puzzles { Puzzle, Taken }
 
-pub type Draft { pub readonly plan: Plan, pub readonly puzzles: List<Puzzle> }
+pub type Draft {
+  pub readonly plan: Plan,
+  pub readonly puzzles: List<Puzzle>,
+
+  // Each place has its own stream, which a swap takes up where the last search there left off.
+  streams: List<Rng>,
+  taken: Taken,
+}
   claim @puzzles.size == @plan.count
   claim every at, puzzle in @puzzles { suits(puzzle, @plan, at) }
   claim every at, puzzle in @puzzles {
@@ -41,7 +48,7 @@ pub fn NoPuzzle.message(self) -> LogLine {
 pub fn Draft.new(plan: Plan, seed: Int) -> Draft {
   claim if succeeds { result.plan == plan }
 
-  var made = List<Puzzle>(), taken = Taken()
+  var made = List<Puzzle>(), streams = List<Rng>(), taken = Taken()
   for number in 0..plan.count {
     invariant every earlier in made { taken.likenesses.has(earlier.likeness()) }
 
@@ -59,7 +66,28 @@ pub fn Draft.new(plan: Plan, seed: Int) -> Draft {
 
     taken.add(puzzle)
     made.push(puzzle)
+    streams.push(rng)
   }
 
-  Draft { plan, puzzles: made }
+  Draft { plan, puzzles: made, streams, taken }
+}
+
+// The search found nothing to put in place of the puzzle with this number.
+pub data NoFreshPuzzle { number: Int }
+
+// Replaces the puzzle with this number by one that hasn't been on the sheet.
+pub fn Draft.swap(edit self, number: Int) {
+  require 1 <= number <= @plan.count
+
+  at = number - 1
+  fresh = puzzles.make(
+    @plan.syllabus,
+    @plan.steps_at(at),
+    edit @streams[at],
+    @plan.fact_at(at),
+    @taken,
+  ) else fail NoFreshPuzzle { number }
+
+  @taken.add(fresh)
+  @puzzles[at] = fresh
 }
