@@ -1,7 +1,7 @@
 // The command line. No other module reads or writes anything.
 import cli
 import io
-import ./drafts { Draft, NoPuzzle }
+import ./drafts { Draft, NoFreshPuzzle, NoPuzzle }
 import ./facts { Syllabus }
 import ./plans { Plan, Practice, PuzzleCount }
 import ./puzzles
@@ -22,11 +22,14 @@ data Options {
   practice: Text?,         // make the puzzles need these facts in turn, or all that are permitted
   count: PuzzleCount = 6,  // how many puzzles to make
   seed: Seed?,             // with the same facts and steps, make the same puzzles as before
+  swap: Text?,             // put fresh puzzles in place of these, as in 3,5, and keep the rest
   out: cli.File?,          // save the worksheet and both keys in this folder
   print: Output?,          // what to print, if not the worksheet
   list_facts: Bool,        // list the facts that a key can use
 }
-  where out is none or print is none, "use either --out or --print",
+  where seed is not none or swap is none,
+    "--swap needs --seed, so add --swap to the whole command at the foot of the sheet",
+    out is none or print is none, "use either --out or --print",
     seed is not none or print is none or print == :worksheet,
     "to print a key, add --print to the whole command at the foot of its worksheet"
 
@@ -35,6 +38,7 @@ Options is cli.Cli {
   steps as "-s --steps N",
   practice as "--practice LIST",
   count as "-n --count",
+  swap as "--swap LIST",
   out as "-o --out FOLDER",
   print as "-p --print"
 }
@@ -43,6 +47,7 @@ fn Options.plan(self) -> Plan {
   syllabus = Syllabus.read(@facts else "all") catch e { fail unknown_in("--facts", e.name) }
   var plan = Plan { syllabus, steps: @steps, count: @count, practice: none }
   if @practice is some(list) { plan.practice = read_practice(list, syllabus) }
+  if @swap is some(list) { plan.swaps = read_swaps(list, @count) }
   plan
 }
 
@@ -53,6 +58,15 @@ fn read_practice(list: Str, syllabus: Syllabus) -> Practice {
       plans.NotPermitted(refused) =>
         cli.invalid("chase", "--practice has {refused.fact.name}, which --facts doesn't permit")
     }
+  }
+}
+
+fn read_swaps(list: Str, count: PuzzleCount) -> List<Int> {
+  plans.read_swaps(list, count) catch e {
+    fail cli.invalid(
+      "chase",
+      "--swap has {e.item}, but must be puzzles' numbers from 1 to {count}, with commas between them",
+    )
   }
 }
 
@@ -75,21 +89,22 @@ fn make_batch(plan: Plan, seed: Seed) -> Batch {
     }
   }
 
-  draft = Draft(plan, seed)
+  var draft = Draft(plan, seed)
+  for number in plan.swaps { draft.swap(number) }
+
   Batch { puzzles: draft.puzzles, recipe: plan.recipe(seed) }
 }
 
 // A file of this name is already there, and isn't what would be saved.
 data NameTaken { name: Text }
 
-// The seed is in each name, so that a fresh batch can go beside last week's.
-fn save(batch: Batch, folder: Path, seed: Seed) {
+fn save(batch: Batch, folder: Path, prefix: Str) {
   claim if fails NameTaken(_) { io.save_new never called }
 
   files: List<(Text, Text)> = [
-    ("{seed}-worksheet.svg", batch.worksheet()),
-    ("{seed}-key.svg", batch.illustrated_key()),
-    ("{seed}-key.txt", batch.plain_key()),
+    ("{prefix}-worksheet.svg", batch.worksheet()),
+    ("{prefix}-key.svg", batch.illustrated_key()),
+    ("{prefix}-key.txt", batch.plain_key()),
   ]
 
   io.make_folders(folder)
@@ -107,7 +122,7 @@ fn save(batch: Batch, folder: Path, seed: Seed) {
   // The worksheet goes last, so that wherever this stops, it isn't left without its keys.
   for (path, text) in reverse missing { io.save_new(path, text) }
 
-  io.write_stdout("Saved {seed}-worksheet.svg, {seed}-key.svg and {seed}-key.txt.\n")
+  io.write_stdout("Saved {prefix}-worksheet.svg, {prefix}-key.svg and {prefix}-key.txt.\n")
 }
 
 fn holds(path: Path, text: Str) -> Bool {
@@ -121,7 +136,7 @@ fn run(options: Options) {
 
   seed = options.seed else Random.below(1_000_000_000)
   batch = make_batch(plan, seed)
-  if options.out is some(folder) { return save(batch, folder.path(), seed) }
+  if options.out is some(folder) { return save(batch, folder.path(), plan.file_prefix(seed)) }
   io.write_stdout(match options.print else :worksheet {
     :worksheet => batch.worksheet()
     :key => batch.illustrated_key()
@@ -148,6 +163,10 @@ fn main() -> u8 {
     return match e {
       cli.Error(error) => cli.report(error)
       NoPuzzle(search) => io.report(1, "chase: {search.message()}")
+      NoFreshPuzzle(swap) => io.report(
+        1,
+        "chase: couldn't find a fresh puzzle to swap for puzzle {swap.number}. Try another seed or more facts.",
+      )
       NameTaken(file) => io.report(
         3,
         "chase: {file.name} is already there and differs, so nothing was saved. Try another folder or seed.",

@@ -52,7 +52,7 @@ pub fn count_orders(printout: Printout) -> Int {
 }
 
 // These are the same for two puzzles that differ only in lettering, position or spare lines.
-fn measurements(figure: Paper) -> List<List<Int>> {
+pub fn measurements(figure: Paper) -> List<List<Int>> {
   [figure.arced("given"), figure.arced("target")].map(
     corners => corners.map(corner => corner.degrees()).sorted()
   )

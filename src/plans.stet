@@ -5,7 +5,13 @@ import ./ramps { Ramp }
 
 pub type PuzzleCount = Int where it >= 1
 
-pub data Plan { syllabus: Syllabus, steps: Ramp, count: PuzzleCount, practice: Practice? }
+pub data Plan {
+  syllabus: Syllabus,
+  steps: Ramp,
+  count: PuzzleCount,
+  practice: Practice?,
+  swaps: List<Int> = [],  // the numbers of the puzzles to swap, in order
+}
 
 // Puzzles' positions count from 0.
 pub fn Plan.steps_at(self, at: Int) -> StepCount { @steps.steps_at(at, @count) }
@@ -23,9 +29,43 @@ pub proof fn facts_take_turns(plan: Plan, practice: Practice, at: Size) {
 
 // Returns the command that makes the same sheet again.
 pub fn Plan.recipe(self, seed: Int) -> Text {
-  ending = @practice.map(practice => " --practice {practice}") else ""
-  "chase --seed {seed} --steps {@steps} --count {@count} --facts {@syllabus}{ending}"
+  var recipe = "chase --seed {seed} --steps {@steps} --count {@count} --facts {@syllabus}"
+  if @practice is some(practice) { recipe += " --practice {practice}" }
+  if not @swaps.is_empty() { recipe += " --swap {@swap_list(",")}" }
+  recipe
 }
+
+// Returns how the sheet's files' names begin, so that it can go beside last week's, and beside the
+// one that it was swapped from.
+pub fn Plan.file_prefix(self, seed: Int) -> Text {
+  if @swaps.is_empty() { "{seed}" } else { "{seed}-swap-{@swap_list("-")}" }
+}
+
+fn Plan.swap_list(self, separator: Str) -> Text { @swaps.map(number => "{number}").join(separator) }
+
+pub data NotOnSheet { item: Text }
+
+// Reads puzzles' numbers with commas between them, and keeps their order and any repeats.
+pub fn read_swaps(text: Str, count: PuzzleCount) -> List<Int> {
+  claim if succeeds {
+    every number in result { 1 <= number <= count }
+  }
+
+  var swaps = List<Int>()
+  for item in text.split(',') {
+    if item.trim().parse_digits(10) is some(number) and 1 <= number <= count {
+      swaps.push(number)
+    } else {
+      fail NotOnSheet { item: item.trim() }
+    }
+  }
+
+  swaps
+}
+
+expect read_swaps("6, 1,06", 6) == [6, 1, 6]
+expect read_swaps("2,7,0", 6) fails NotOnSheet { item: "7" }
+expect read_swaps("", 6) fails NotOnSheet { item: "" }
 
 // The facts that the puzzles take in turn. `is_all` says that they were asked for as "all".
 pub data Practice { turns: List<Fact>, is_all: Bool } where turns.size > 0
