@@ -421,6 +421,20 @@ test "the command at the foot fits the page and repeats the sheet, however long 
   })
 }
 
+test "a long list of swaps fits the foot of both pictures" with scenarios {
+  set_time_limit(120s)
+  names = every_name()[1..].join(",")
+  practice = ["", " --practice {names}"][each(0..2)]
+  list = "1{",2".repeat(each(0, 120))}"
+  with_tool(() => {
+    most = Int.max_value()
+    command = "--seed {most} --steps 2-3 --count 2 --facts {names}{practice} --swap {list}"
+    worksheet = run_command(command).stdout
+    expect pages.foot_of(worksheet) == "chase {command}"
+    expect pages.foot_of(run_command("{command} --print key").stdout) == "chase {command}"
+  })
+}
+
 // If this changes, the command on a worksheet that's been printed may no longer give its key.
 test "a seed still makes the puzzle in the README" with scenarios {
   with_tool(() => {

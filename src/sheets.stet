@@ -143,10 +143,10 @@ fn Batch.page(self, heading: Str, instruction: Str, body: Column) -> Text {
   svg.xml()
 }
 
-// Only --practice can make a command too long for one row. It's broken before that option or after
-// a comma in its list.
+// Only --practice and --swap can make a command too long for one row. It's broken before the first
+// of them, or after a comma in their lists.
 fn foot_rows(recipe: Str) -> List<Text> {
-  cut = recipe.find_bytes("--practice") else recipe.size
+  cut = recipe.find_bytes("--practice") else recipe.find_bytes("--swap") else recipe.size
   var rows: List<Text> = [recipe[..cut]]
   for piece in recipe[cut..].replace(",", ",\n").lines() {
     if rows[rows.size - 1].size + piece.size > foot_row_characters { rows.push("") }
