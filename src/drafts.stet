@@ -75,11 +75,13 @@ pub fn Draft.new(plan: Plan, seed: Int) -> Draft {
 // The search found nothing to put in place of the puzzle with this number.
 pub data NoFreshPuzzle { number: Int }
 
-// Replaces the puzzle with this number by one that hasn't been on the sheet.
+// Replaces the puzzle with this number by one that hasn't been on the sheet. A draft whose swap
+// has failed is only fit to be dropped.
 pub fn Draft.swap(edit self, number: Int) {
   require 1 <= number <= @plan.count
 
   at = number - 1
+  @taken.free_order(@puzzles[at])
   fresh = puzzles.make(
     @plan.syllabus,
     @plan.steps_at(at),

@@ -78,7 +78,7 @@ pub proof fn copies_are_alike(one: Puzzle, other: Puzzle) {
   claim if have_same_numbers(one, other) { one.likeness() == other.likeness() }
 }
 
-// What the puzzles that are on a sheet already have used up.
+// What a sheet's puzzles have used up so far.
 pub type Taken {
   pub readonly likenesses: Set<Likeness> = Set(),
 
@@ -98,6 +98,16 @@ pub fn Taken.add(edit self, puzzle: Puzzle) {
   fact = puzzle.practiced else return
   if @repeats(puzzle.chain) > 0 { @exhausted.add((fact, puzzle.chain.steps.size)) }
   @orders.increment(puzzle.chain.citations())
+}
+
+// A puzzle that leaves the sheet gives up its order. Its likeness stays taken, so it can't come
+// back.
+pub fn Taken.free_order(edit self, puzzle: Puzzle) {
+  if puzzle.practiced is none { return }
+  @orders[puzzle.chain.citations()] = @repeats(puzzle.chain) - 1
+
+  // There's now a new order to find, so a long search is worth it again.
+  if @repeats(puzzle.chain) == 0 { @exhausted = Set() }
 }
 
 fn Taken.repeats(self, chain: Chain) -> Int { @orders.get(chain.citations()) else 0 }
