@@ -6,6 +6,7 @@ import ./puzzles { Puzzle, Taken }
 pub type Draft {
   pub readonly plan: Plan,
   pub readonly puzzles: List<Puzzle>,
+  pub readonly swapped_out: ProofOnly<List<Puzzle>> = proof_only([]),
 
   // Each place has its own stream, which a swap takes up where the last search there left off.
   streams: List<Rng>,
@@ -16,6 +17,18 @@ pub type Draft {
   claim every at, puzzle in @puzzles {
     every earlier in @puzzles[..at] { not puzzles.have_same_numbers(earlier, puzzle) }
   }
+
+  // No puzzle that was swapped out is back, in its own place or in another.
+  claim every gone in @swapped_out {
+    every puzzle in @puzzles { not puzzles.have_same_numbers(gone, puzzle) }
+  }
+  claim @streams.size == @plan.count
+  claim every puzzle in @puzzles { is_taken(puzzle, @taken) }
+  claim every gone in @swapped_out { is_taken(gone, @taken) }
+
+spec fn is_taken(puzzle: Puzzle, taken: Taken) -> Bool {
+  puzzle.chain.steps.size > 0 and taken.likenesses.has(puzzle.likeness())
+}
 
 // The puzzle is fit to set, and is what the plan asks for at this position.
 pub spec fn suits(puzzle: Puzzle, plan: Plan, at: Int) -> Bool {
@@ -50,7 +63,9 @@ pub fn Draft.new(plan: Plan, seed: Int) -> Draft {
 
   var made = List<Puzzle>(), streams = List<Rng>(), taken = Taken()
   for number in 0..plan.count {
-    invariant every earlier in made { taken.likenesses.has(earlier.likeness()) }
+    invariant made.size == number == streams.size
+    invariant every earlier in made { is_taken(earlier, taken) }
+    invariant every at, earlier in made { suits(earlier, plan, at) }
 
     var rng = random.stream(seed, number)
     puzzle = puzzles.make(
@@ -64,6 +79,7 @@ pub fn Draft.new(plan: Plan, seed: Int) -> Draft {
       puzzles.copies_are_alike(earlier, puzzle)
     }
 
+    prove suits(puzzle, plan, number)
     taken.add(puzzle)
     made.push(puzzle)
     streams.push(rng)
@@ -79,6 +95,11 @@ pub data NoFreshPuzzle { number: Int }
 // has failed is only fit to be dropped.
 pub fn Draft.swap(edit self, number: Int) {
   require 1 <= number <= @plan.count
+  claim @plan == old @plan
+  claim every at, puzzle in @puzzles { at == number - 1 or identical(puzzle, (old @puzzles)[at]) }
+  claim if succeeds {
+    identical(@swapped_out, old @swapped_out + [(old @puzzles)[number - 1]])
+  }
 
   at = number - 1
   @taken.free_order(@puzzles[at])
@@ -90,6 +111,18 @@ pub fn Draft.swap(edit self, number: Int) {
     @taken,
   ) else fail NoFreshPuzzle { number }
 
+  prove every gone in @swapped_out { not puzzles.have_same_numbers(gone, fresh) } by {
+    puzzles.copies_are_alike(gone, fresh)
+  }
+
+  prove every other in @puzzles {
+    not puzzles.have_same_numbers(other, fresh) and not puzzles.have_same_numbers(fresh, other)
+  } by {
+    puzzles.copies_are_alike(other, fresh)
+    puzzles.copies_are_alike(fresh, other)
+  }
+
+  @swapped_out = proof_only(@swapped_out + [@puzzles[at]])
   @taken.add(fresh)
   @puzzles[at] = fresh
 }

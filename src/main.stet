@@ -89,8 +89,31 @@ fn make_batch(plan: Plan, seed: Seed) -> Batch {
     }
   }
 
+  // Only the puzzles that were named differ from the seed's own, and each of those does.
+  claim if succeeds {
+    every at, first in Draft(plan, seed).puzzles {
+      if plan.swaps.has(at + 1) {
+        not puzzles.have_same_numbers(first, result.puzzles[at])
+      } else {
+        identical(first, result.puzzles[at])
+      }
+    }
+  }
+
   var draft = Draft(plan, seed)
-  for number in plan.swaps { draft.swap(number) }
+  spec unswapped = draft.puzzles
+  for turn, number in plan.swaps {
+    invariant draft.plan == plan
+    invariant every at, first in unswapped {
+      if plan.swaps[..turn].has(at + 1) {
+        any gone in draft.swapped_out { identical(gone, first) }
+      } else {
+        identical(first, draft.puzzles[at])
+      }
+    }
+
+    draft.swap(number)
+  }
 
   Batch { puzzles: draft.puzzles, recipe: plan.recipe(seed) }
 }
