@@ -117,9 +117,6 @@ pub fn Draft.swap(edit self, number: Int) {
 
   prove every other in @puzzles {
     not puzzles.have_same_numbers(other, fresh) and not puzzles.have_same_numbers(fresh, other)
-  } by {
-    puzzles.copies_are_alike(other, fresh)
-    puzzles.copies_are_alike(fresh, other)
   }
 
   @swapped_out = proof_only(@swapped_out + [@puzzles[at]])
