@@ -35,7 +35,7 @@ key, or `--print text`:
 the top, after "Sheet". A key with another code is for other puzzles: an option was left out, or
 another version of `chase` made them from that seed. So keep the keys that `--out` saves.
 
-`--out` never replaces a file. If one of the seed's three files is already there and differs, it
+`--out` never replaces a file. If one of the sheet's three files is already there and differs, it
 saves nothing, so choose another folder or seed. Saving the very same sheet again restores any file
 that's missing.
 
@@ -89,6 +89,40 @@ few facts, on a long sheet, and for `square` or `equilateral` at 2 steps.
 A ramp's steps rise evenly, with halves rounded down, so `2-5` gives six puzzles 2, 3, 3, 4, 4 and 5.
 If a puzzle isn't found, the message gives its number, steps and fact, and nothing takes its place.
 
+## Swapping a puzzle
+If you like all but one puzzle, add `--swap` and its number to the command at the sheet's foot. The fresh
+puzzle has the same steps and practices the same fact. The others stay as they were, with the same keys.
+This is the lesson above, with another puzzle 2:
+
+    $ out/chase --seed 21 --steps 2-4 --count 3 --practice alternate,cointerior --swap 2 --print text
+    Sheet 643681
+
+    Puzzle 1: x = 44° (practices alternate in step 2)
+    …
+
+    Puzzle 2: x = 162° (practices cointerior in step 1)
+    Given ∠ENQ = 72°.
+     1. ∠FEN = 180° − 72° = 108°
+        Co-interior angles on parallel lines add up to 180° (EL ∥ NQ).
+     2. ∠CEF = 90°
+        Each angle of a square is 90° (CEFH).
+     3. x = ∠CEN = 360° − 108° − 90° = 162°
+        Angles around a point add up to 360° (E).
+
+    Puzzle 3: x = 42° (practices alternate in step 4)
+    …
+
+    chase --seed 21 --steps 2-4 --count 3 --facts all --practice alternate,cointerior --swap 2
+
+To swap again, add to the end of the list. `--swap 2,3` keeps that new puzzle 2 and changes puzzle 3, and
+`--swap 2,2` changes puzzle 2 once more. A fresh puzzle differs from all that have been on the sheet, in
+its givens' sizes or in its answer. As here, it's sometimes the same sort of puzzle with other numbers.
+
+The new sheet has its own code, so print its keys too. With `--out`, the names carry the list, as in
+`21-swap-2-3-worksheet.svg`, so it goes beside the old one. A list that's too long for a file's name, at
+about 110 swaps, can be printed but not saved. If no fresh puzzle is found, the command gives that
+puzzle's number, makes no sheet and exits with 1.
+
 ## How sure it is
 The proofs about puzzles cover those that the command has made, before it prints them. They take each
 line's direction as it's recorded, and don't promise that the search finds anything.
@@ -99,6 +133,9 @@ line's direction as it's recorded, and don't promise that the search finds anyth
   number to an even rise, with halves rounded down, and never fall. Reading the list and the range from
   the command line is only tested.
 - No two puzzles have both the same sizes for their givens and the same answer, so none is a copy.
+- Each swap leaves every other puzzle and its key's steps exactly as they were. No puzzle that was
+  swapped out is back on the sheet, even as a copy. All that's said here of a puzzle holds of a fresh one.
+  Reading the list is only tested, and so is that a longer list starts from the shorter one's sheet.
 - Neither x nor a given is a right angle, or has a line from its corner running through it.
 - No other whole number for x agrees with the givens and with the sums in the key.
 - A figure has as many letters as points, as many sizes as givens, one x, and as many step numbers as
@@ -136,9 +173,9 @@ keys, and measures the figures. It checks that:
   The command searches for those too, but its searches aren't proved. The marker finds the
   relations afresh from the picture, and works the puzzle itself.
 
-It's also only tested that a larger `--count` just adds puzzles unless there's a ramp, that six puzzles
-on one fact come quickly and in different orders, that the code changes with the puzzles and with
-nothing else, and that a saved worksheet has its own keys despite a full disk, a kill or a second run.
+It's also only tested that a larger `--count` just adds puzzles unless there's a ramp or a swap, that six
+puzzles on one fact come quickly and in different orders, that the code changes with the puzzles and
+with nothing else, and that a saved worksheet has its own keys despite a full disk, a kill or a second run.
 Two different sheets share a code by chance about once in a million.
 
 ## The code
@@ -150,6 +187,7 @@ Two different sheets share a code by chance about once in a million.
 | drawings, labels, boards | fit the marks and labels, or call the figure crowded |
 | plans, ramps | say how many steps each puzzle has, and what it practices |
 | puzzles | try figures, givens and targets, and keep the best |
+| drafts | choose a sheet's puzzles, and swap them |
 | wording, pictures, codes, sheets, main | write it all out |
 
 The marker is in the .tests files that have no module of their own, apart from `samples`: `pages` and

@@ -465,6 +465,13 @@ test "a seed still makes the lesson in the README" with scenarios {
   })
 }
 
+test "a seed still makes the swap in the README" with scenarios {
+  with_tool(() => {
+    expect swapped(21, "--steps 2-4 --count 3 --practice alternate,cointerior", "2").code()
+      == "Sheet 643681"
+  })
+}
+
 test "the advice on printing a key leads to the worksheet's own key" with scenarios {
   with_tool(() => {
     expect run_command("--print {each("key", "text")}").stderr
