@@ -124,38 +124,39 @@ about 110 swaps, can be printed but not saved. If no fresh puzzle is found, the 
 puzzle's number, makes no sheet and exits with 1.
 
 ## How sure it is
-The proofs about puzzles cover those that the command has made, before it prints them. They take each
-line's direction as it's recorded, and don't promise that the search finds anything.
+The proofs cover the puzzles that the command has made, and don't promise that it finds any. Reading
+your options is only tested. So is the printing, and that each line is drawn at the angle that the
+proofs take it to have.
 
 **Proved:**
 - A sheet has as many puzzles as you asked for, each with one to five givens.
-- The puzzles take the practice list's facts in turn. Each one's steps on a ramp are the nearest whole
-  number to an even rise, with halves rounded down, and never fall. Reading the list and the range from
-  the command line is only tested.
-- No two puzzles have both the same sizes for their givens and the same answer, so none is a copy.
-- Each swap leaves every other puzzle and its key's steps exactly as they were. No puzzle that was
-  swapped out is back on the sheet, even as a copy. All that's said here of a puzzle holds of a fresh one.
-  Reading the list is only tested, and so is that a longer list starts from the shorter one's sheet.
+- The puzzles take the practice list's facts in turn.
+- A ramp's steps are the nearest whole numbers to an even rise, with halves rounded down, and never
+  fall. That each puzzle takes its own place on the ramp is only tested.
+- No two puzzles have both the same sizes for their givens and the same answer, so none is a copy. Two
+  may still be the same sort of puzzle with other numbers.
+- A swap leaves every other puzzle and its key's steps exactly as they were, and brings back no puzzle
+  that was swapped out. The fresh puzzle keeps all the rules here. That every swap in your list is made,
+  in order, so that `2,2` goes on from `2`, is only tested.
 - Neither x nor a given is a right angle, or has a line from its corner running through it.
 - No other whole number for x agrees with the givens and with the sums in the key.
 - A figure has as many letters as points, as many sizes as givens, one x, and as many step numbers as
   there are steps before x. That each says the right thing in the right place is only tested.
-- To the nearest pixel, the room that's reserved for a label is on the picture, and touches no other
-  label's room and none of the figure's lines, ticks, arrows or right-angle marks. That the text fits
-  its room, and that it clears the arcs, is only tested.
-- The command only writes a file by a call that needs its name to be free, and never removes one. A
-  save that's refused has written nothing. Spotting the file that differs is only tested.
+- Each label has a box of its own on the picture. To the nearest pixel, it touches no other label's box
+  and none of the figure's lines, ticks, arrows or right-angle marks. That the text fits its box, and
+  that it clears the arcs, is only tested.
+- The command only saves a file under a name that's free, and never removes one. If it refuses to save
+  because a file differs, it has written nothing. Spotting the file that differs is only tested.
 
-**Checked on every run.** The solver only proposes a key. It's proved that none gets past these
-checks, and the command stops if one fails:
+**Checked on every run.** It's proved that no puzzle is set unless it passes these checks. If one of
+the first three fails, the command stops. If another does, it looks for a different puzzle.
 - Every fact that a step cites is one that you permitted.
 - Each step's sum is true of the figure's whole-degree angles, and uses only the givens and earlier
   steps.
 - The key has as many steps as you asked for that puzzle.
-- A practice puzzle's key cites its fact, and a search has found no way round it in as few steps. (One
-  that fails is just passed over.) That the search misses no way is only tested.
-- No given cancels. Leave any one out, and the others and the key's sums allow a different x. (A
-  puzzle in which one does cancel is just passed over.)
+- A practice puzzle's key cites its fact, and a search has found no way round it in as few steps. That
+  the search misses no way is only tested.
+- No given cancels. Leave any one out, and the others and the key's sums allow a different x.
 
 **Only tested.** A marker that shares no code with the program reads whole printed sheets and both
 keys, and measures the figures. It checks that:
