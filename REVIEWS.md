@@ -37,3 +37,43 @@ README.md or NOTES.md allows each of these, so none is a bug.
    on 1 of 40 such sheets, and on none of 40 usual ones.
 5. **The usual illustrated key doesn't print on one page.** Chromium prints that of `--seed 21` on two
    sheets of Letter, with the break inside puzzle 4. A worksheet of 12 takes two as well.
+
+## 2027-01-08, a second look, where the first didn't (032b301)
+**No bug found.**
+
+### What I tried
+- Long puzzles, which the first review didn't check for shorter ways. An exact search of my own found the
+  relations from the pictures of 5,356 puzzles, 1,392 of them of 7 to 12 steps, and never ran out of time.
+  Each could be done in its steps and no fewer, none had a spare given, and none of the 958 practice
+  puzzles had a way round its fact.
+- The program from `stet release` saved the same bytes as that from `stet build` on 127 sheets, and as the
+  last version before `--swap` (0339af9) on 194.
+- In Chromium, I measured the ink on 3,788 figures, in Liberation Sans and in the wider DejaVu Sans. No
+  label touched a line, no letter, given or x touched an arc, and no text left its column or the page.
+  On 4,560 figures, no tick or arrow touched another line or its marks. The worst cases were readable.
+- Every fact practiced at 7 to 10 steps. The slowest sheet took 34 s, and 1 of the 52 gave up (`vertical`
+  at 10). Every list of one or two facts, at 2 steps, made a sheet or gave up within 3 s.
+- Folders with odd names, `-`, `..`, links to saved files, a full or closed output, and near misses such as
+  `--swap 2-4` and `--swap 3 5`. Each worked, or was refused with a message.
+- Disks that lack hard links, locks or syncs, or fail partway, simulated with strace. No worksheet was left
+  without its keys. Without locks or syncs, `--out` saves nothing and exits with 3.
+
+### For the owner to decide
+None of these breaks a rule in README.md or NOTES.md. The first review's five still stand.
+
+1. **A key can have the worksheet's code, and yet cite a fact that your class hasn't covered.** Make the
+   worksheet of `--seed 40` with every fact but `alternate`. Then print `--seed 40 --print text`, forgetting
+   `--facts`. Both say "Sheet 250706", and the answers are right, but step 1 of puzzle 4 now cites alternate
+   angles. That happened on 11 of 300 sheets that left out one fact. Only the foot shows the slip, and the
+   keys that `--out` saves are safe. Should the code catch it?
+2. **`--practice all` doesn't reach every fact on a usual sheet, and doesn't say so.** `--seed 1 --practice
+   all` practices the first six, from `line` to `exterior`. So no seed ever gives a turn to isosceles
+   triangles, squares or parallels, unless you raise `--count` (13 reaches them all) or permit fewer facts.
+   Any list that's longer than the sheet loses its end in the same way.
+3. **A pupil who knows alternate exterior angles often has a shorter way.** `--seed 1206 --count 1` is set
+   as 4 steps. But ∠BDC = 90°, ∠FHL = ∠BDC across CE ∥ HL, and x = 53° in triangle FHL, which is 3. This
+   touched 70 of 1,800 usual puzzles. The key says just "Alternate angles", so does your class count those?
+4. **With facts that only say that angles are equal, every answer is the given.** All six puzzles of
+   `--seed 1 --steps 3 --facts alternate,corresponding,vertical` can be answered by copying their one number.
+   Adding `cointerior` cured that at 2 and 3 steps, and left 17 of 60 at 4. No usual puzzle of the 1,800
+   had x equal to a given.
