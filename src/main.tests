@@ -96,6 +96,12 @@ test "the usual sheet has six different figures" with scenarios {
   })
 }
 
+test "a puzzle doesn't come again with other numbers, or its steps in another order"
+    with scenarios {
+  seed = each(21, 0)
+  with_tool(() => { expect marker.count_unlike_keys(saved(seed, "")) == 6 })
+}
+
 test "a larger --count only adds puzzles" with scenarios {
   options =
     each("--steps 3", "--facts square,triangle --steps 2", "--steps 3 --practice line,alternate")

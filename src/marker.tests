@@ -51,6 +51,12 @@ pub fn count_orders(printout: Printout) -> Int {
   ).size
 }
 
+// Counts the keys, taking as one those that cite the same facts, each as many times.
+pub fn count_unlike_keys(printout: Printout) -> Int {
+  cited = printout.puzzles().map(puzzle => puzzle.steps.flat_map(step => facts_in(step.reason)))
+  Set.of(cited.map(names => keywords.map(keyword => names.count(name => name == keyword.1)))).size
+}
+
 // These are the same for two puzzles that differ only in lettering, position or spare lines.
 pub fn measurements(figure: Paper) -> List<List<Int>> {
   [figure.arced("given"), figure.arced("target")].map(
