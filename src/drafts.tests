@@ -1,4 +1,4 @@
-import ./facts { Syllabus }
+import ./facts { Fact, Syllabus }
 import ./plans { Practice }
 import ./ramps { Ramp }
 
@@ -42,4 +42,50 @@ test "a swap repeats no order of facts while there's one to spare" {
     draft.swap(number)
     expect Set.of(draft.puzzles.map(puzzle => puzzle.chain.citations())).size == 3
   }
+}
+
+// For each key, how many times it cites each fact.
+fn tallies(draft: Draft) -> List<List<Int>> {
+  draft.puzzles.map(puzzle => {
+    Fact.all.map(fact => puzzle.chain.steps.count(step => step.relation.reason.facts().has(fact)))
+  })
+}
+
+type FewSteps = Int where 2 <= it <= 6
+type Place = Int where 1 <= it <= 6
+
+test "no two keys are alike, on any ramp and after any swaps" (
+  seed: Int,
+  ends: [FewSteps; 2],
+  swaps: [Place; 3],
+) {
+  set_time_limit(120s)
+  var draft = Draft(plan_of("all", ends.sorted().map(end => "{end}").join("-"), 6), seed)
+  expect Set.of(tallies(draft)).size == 6
+  for number in swaps {
+    draft.swap(number)
+    expect Set.of(tallies(draft)).size == 6
+  }
+}
+
+test "no two keys are alike, whichever facts they practice" (
+  seed: Int,
+  practiced: [Fact; 2],
+  swapped: Place,
+) {
+  set_time_limit(120s)
+  var draft = Draft(plan_of("all", "3", 6, practiced.map(fact => fact.name).join(",")), seed)
+  expect Set.of(tallies(draft)).size == 6
+  draft.swap(swapped)
+  expect Set.of(tallies(draft)).size == 6
+}
+
+// Other seeds show which keys there are to find.
+test "a sheet with few facts has every kind of key before it repeats one" {
+  set_time_limit(120s)
+  names = each("line,triangle", "line,triangle,isosceles", "vertical,alternate,cointerior")
+  sheets = [1, 2, 3].map(seed => tallies(Draft(plan_of(names, "2", 12), seed)))
+  kinds = Set.of(sheets.flat_map(keys => keys))
+  expect kinds.size < 12
+  for keys in sheets { expect Set.of(keys[..kinds.size]) == kinds }
 }
