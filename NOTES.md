@@ -24,6 +24,8 @@ None.
     a puzzle isn't found, no other fact or length takes its place, and nothing is printed or saved.
 14. A swap changes the puzzle that I named, and no other.
 15. A swap never brings back a puzzle that I swapped out of that place.
+16. No two keys on a sheet are alike, while another can be found. Keys are alike if they cite the same
+    facts, each as many times, in whatever order.
 
 ## Other rules
 - Figures are to scale.
@@ -55,10 +57,12 @@ None.
   a fresh puzzle also depends on those after it, and on earlier swaps. After an update, a seed may make
   other puzzles.
 - A puzzle that I swapped out doesn't come back in another place on that sheet either.
-- A key's order is every fact that it cites, from top to bottom, with any repeats. A step that cites
-  two counts as `isosceles` and then `triangle`. A practice sheet repeats an order only once a long
-  search has found no new one for that fact and that many steps. A swap keeps to that, and may use
-  the order of a puzzle that was swapped out.
+- A step that cites `isosceles` and `triangle` counts once for each, so keys of different lengths can
+  be alike.
+- A key is like another only after a search as long as the one that gives up has found nothing new,
+  for that many steps and any practiced fact. Later puzzles and swaps of that kind search briefly, and
+  take the least used kind of key that they find. A swap that takes the last key of its kind off the
+  sheet starts the long searches again.
 - The command at the foot has `--practice` as I gave it, without spaces, so `all` stays `all`. On a
   picture, a long one goes on more rows, and a row that ends with a comma runs on with no space.
 - A number in `--swap` is digits alone. Spaces around it and zeros before it are left out of the foot

@@ -44,6 +44,17 @@ search gives up, which can take some seconds, the command says so, saves nothing
 exits with 2 for an option that's wrong or given twice, and with 3 if it can't write or a file is in
 the way.
 
+## Repeats
+Two keys are *alike* if they cite the same facts, each as many times, in whatever order. A sheet has no
+two that are alike, unless a long search finds nothing else. Then it repeats a kind of key, with other
+numbers. That search takes a few seconds for each number of steps and practiced fact that runs out.
+
+With every fact and no `--practice`, six puzzles of 2 to 6 steps have none alike, and take well under a
+second. Expect repeats:
+- with few facts. `line,triangle` has only three kinds of key at 2 steps.
+- when six puzzles of 2 steps all practice `square`, `equilateral` or `adjacent`.
+- on a very long sheet. Every fact together gives about 65 kinds at 2 steps, and hundreds at 3.
+
 ## A lesson's sheet
 `--practice` asks for today's facts, and `--steps LOW-HIGH` goes from easy to hard. Either works alone.
 
@@ -83,9 +94,6 @@ The puzzles take the facts in turn, going round again. Name one twice for more t
 for each permitted fact. A puzzle *needs* its fact: the other permitted facts offer no way to x in as
 few steps. Both keys say what's practiced, and the questions don't, though the command at the foot does.
 
-The keys cite their facts in different orders, unless no new order can be found. That happens with
-few facts, on a long sheet, and for `square` or `equilateral` at 2 steps.
-
 A ramp's steps rise evenly, with halves rounded down, so `2-5` gives six puzzles 2, 3, 3, 4, 4 and 5.
 If a puzzle isn't found, the message gives its number, steps and fact, and nothing takes its place.
 
@@ -116,7 +124,8 @@ This is the lesson above, with another puzzle 2:
 
 To swap again, add to the end of the list. `--swap 2,3` keeps that new puzzle 2 and changes puzzle 3, and
 `--swap 2,2` changes puzzle 2 once more. A fresh puzzle differs from all that have been on the sheet, in
-its givens' sizes or in its answer. As here, it's sometimes the same sort of puzzle with other numbers.
+its givens' sizes or in its answer. Its key is unlike the others on the sheet, if one can be found, but
+as here, it may be like one that was swapped out.
 
 The new sheet has its own code, so print its keys too. With `--out`, the names carry the list, as in
 `21-swap-2-3-worksheet.svg`, so it goes beside the old one. A list that's too long for a file's name, at
@@ -174,9 +183,10 @@ keys, and measures the figures. It checks that:
   The command searches for those too, but its searches aren't proved. The marker finds the
   relations afresh from the picture, and works the puzzle itself.
 
-It's also only tested that a larger `--count` just adds puzzles unless there's a ramp or a swap, that six
-puzzles on one fact come quickly and in different orders, that the code changes with the puzzles and
-with nothing else, and that a saved worksheet has its own keys despite a full disk, a kill or a second run.
+It's also only tested that no two keys are alike while another can be found, that a larger `--count` just
+adds puzzles unless there's a ramp or a swap, that six puzzles come quickly, that the code changes with the
+puzzles and with nothing else, and that a saved worksheet has its own keys despite a full disk, a kill or a
+second run.
 Two different sheets share a code by chance about once in a million.
 
 ## The code

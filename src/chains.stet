@@ -72,8 +72,13 @@ pub fn Chain.target(self) -> Angle {
   @steps.last()?.angle else panic("a finished chain has steps")
 }
 
-// Returns every fact that's cited, in order, with any repeats.
-pub fn Chain.citations(self) -> List<Fact> { @steps.flat_map(step => step.relation.reason.facts()) }
+// Every fact that a key cites, with any repeats, in the order of the table of facts. Two keys are
+// alike if they have the same tally.
+pub type Tally = List<Fact>
+
+pub fn Chain.tally(self) -> Tally {
+  @steps.flat_map(step => step.relation.reason.facts()).sorted_by(fact => Int(fact))
+}
 
 // Returns the position of the first step that cites the fact.
 pub fn Chain.first_citing(self, fact: Fact) -> Size? {

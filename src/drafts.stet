@@ -102,7 +102,7 @@ pub fn Draft.swap(edit self, number: Int) {
   }
 
   at = number - 1
-  @taken.free_order(@puzzles[at])
+  @taken.free_tally(@puzzles[at])
   fresh = puzzles.make(
     @plan.syllabus,
     @plan.steps_at(at),

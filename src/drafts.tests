@@ -33,14 +33,14 @@ test "no puzzle comes back, in any place, even when the facts favor one" {
   }
 }
 
-// These facts have three orders of two steps that cite `line`, so a swap's only new one is the one
+// These facts have two tallies of two steps that cite `line`, so a swap's only new one is the one
 // that it frees.
-test "a swap repeats no order of facts while there's one to spare" {
+test "a swap repeats no tally while there's one to spare" {
   set_time_limit(120s)
-  var draft = Draft(plan_of("line,triangle", "2", each(3, 5), "line"), 4)
-  for number in [1, 2, 3, 3, 2, 1] {
+  var draft = Draft(plan_of("line,triangle", "2", each(2, 3, 5), "line"), 4)
+  for number in [1, 2, 3, 3, 2, 1].filter(number => number <= draft.plan.count) {
     draft.swap(number)
-    expect Set.of(draft.puzzles.map(puzzle => puzzle.chain.citations())).size == 3
+    expect Set.of(tallies(draft)).size == 2
   }
 }
 

@@ -102,6 +102,15 @@ test "a puzzle doesn't come again with other numbers, or its steps in another or
   with_tool(() => { expect marker.count_unlike_keys(saved(seed, "")) == 6 })
 }
 
+test "a sheet repeats a kind of key, and doesn't give up, once it has them all" with scenarios {
+  set_time_limit(120s)
+  with_tool(() => {
+    printout = saved(2, "--steps 2 --count 12 --facts line,triangle")
+    marker.mark(printout, Request { facts: ["line", "triangle"], step_count: 2, puzzle_count: 12 })
+    expect marker.count_unlike_keys(printout) == 3
+  })
+}
+
 test "a larger --count only adds puzzles" with scenarios {
   options =
     each("--steps 3", "--facts square,triangle --steps 2", "--steps 3 --practice line,alternate")
@@ -194,23 +203,23 @@ test "a name that comes twice gets two turns, and all means each permitted fact"
   })
 }
 
-test "six puzzles on any one fact all need it, and cite their facts in six orders" with scenarios {
+test "six puzzles on any one fact all need it, and no two keys are alike" with scenarios {
   set_time_limit(120s)
   name = each(facts.Fact.all).name
   with_tool(() => {
     printout = saved(4, "--steps 3 --practice {name}")
     marker.mark_turns(printout, every_name(), lesson([3; 6], "{name} ".repeat(6)))
-    expect marker.count_orders(printout) == 6
+    expect marker.count_unlike_keys(printout) == 6
   })
 }
 
-// These facts have three orders of two steps that cite `line`.
-test "a practice sheet uses each order that there is, and then repeats them" with scenarios {
+// With these facts, a key of two steps that cites `line` cites it twice, or else `triangle` too.
+test "a practice sheet uses each kind of key that there is, and then repeats them" with scenarios {
   set_time_limit(120s)
   with_tool(() => {
     printout = saved(4, "--steps 2 --facts line,triangle --practice line")
     marker.mark_turns(printout, ["line", "triangle"], lesson([2; 6], "line ".repeat(6)))
-    expect marker.count_orders(printout) == 3
+    expect marker.count_unlike_keys(printout) == 2
   })
 }
 

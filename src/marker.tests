@@ -44,13 +44,6 @@ pub fn mark_turns(printout: Printout, facts: [Text], turns: [Turn]) -> ignorable
   cited
 }
 
-// Counts the different orders in which the keys cite their facts.
-pub fn count_orders(printout: Printout) -> Int {
-  Set.of(
-    printout.puzzles().map(puzzle => puzzle.steps.flat_map(step => facts_in(step.reason)))
-  ).size
-}
-
 // Counts the keys, taking as one those that cite the same facts, each as many times.
 pub fn count_unlike_keys(printout: Printout) -> Int {
   cited = printout.puzzles().map(puzzle => puzzle.steps.flat_map(step => facts_in(step.reason)))

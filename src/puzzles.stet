@@ -2,7 +2,7 @@
 // readable.
 import random { Rng }
 import ./angles { Angle }
-import ./chains { Chain }
+import ./chains { Chain, Tally }
 import ./drawings { Drawing }
 import ./facts { Fact, Syllabus }
 import ./figures { Edge, Figure }
@@ -82,39 +82,34 @@ pub proof fn copies_are_alike(one: Puzzle, other: Puzzle) {
 pub type Taken {
   pub readonly likenesses: Set<Likeness> = Set(),
 
-  // How many keys cite these facts in this order.
-  orders: Map<List<Fact>, Int> = Map(),
+  // How many of the sheet's keys have each tally.
+  tallies: Map<Tally, Int> = Map(),
 
-  // Each fact and length for which an order had to be repeated.
-  exhausted: Set<(Fact, Int)> = Set(),
+  // Each practiced fact, or none, and length for which a long search found no new tally.
+  exhausted: Set<(Fact?, Int)> = Set(),
 }
 
 pub fn Taken.new() -> Taken { Taken {} }
 
 pub fn Taken.add(edit self, puzzle: Puzzle) {
   @likenesses.add(puzzle.likeness())
-
-  // Only practice sheets vary their orders.
-  fact = puzzle.practiced else return
-  if @repeats(puzzle.chain) > 0 { @exhausted.add((fact, puzzle.chain.steps.size)) }
-  @orders.increment(puzzle.chain.citations())
+  if @repeats(puzzle.chain) > 0 { @exhausted.add((puzzle.practiced, puzzle.chain.steps.size)) }
+  @tallies.increment(puzzle.chain.tally())
 }
 
-// A puzzle that leaves the sheet gives up its order. Its likeness stays taken, so it can't come
+// A puzzle that leaves the sheet gives up its tally. Its likeness stays taken, so it can't come
 // back.
-pub fn Taken.free_order(edit self, puzzle: Puzzle) {
-  if puzzle.practiced is none { return }
-  @orders[puzzle.chain.citations()] = @repeats(puzzle.chain) - 1
+pub fn Taken.free_tally(edit self, puzzle: Puzzle) {
+  @tallies[puzzle.chain.tally()] = @repeats(puzzle.chain) - 1
 
-  // There's now a new order to find, so a long search is worth it again.
+  // There's now a new tally to find, so a long search is worth it again.
   if @repeats(puzzle.chain) == 0 { @exhausted = Set() }
 }
 
-fn Taken.repeats(self, chain: Chain) -> Int { @orders.get(chain.citations()) else 0 }
+fn Taken.repeats(self, chain: Chain) -> Int { @tallies.get(chain.tally()) else 0 }
 
 // Comparing more figures leaves fewer idle lines, but makes the puzzles more alike.
 const figures_to_compare = 30
-const figures_before_repeating_an_order = 2_000
 const figures_before_giving_up = 10_000
 const max_pieces = 8
 const draws_of_givens = 6
@@ -136,7 +131,7 @@ pub fn make(
 
   var search = Search { syllabus, step_count, practiced, taken }
   for tried in 0..figures_before_giving_up {
-    if search.best is some(best) and tried >= search.figures_to_try(best) { break }
+    if tried >= figures_to_compare and search.can_settle() { break }
     search.try_new_figure(edit rng)
 
     // The usual figures seldom need this sum, since other facts give their angles as quickly.
@@ -162,18 +157,14 @@ type Search {
   claim if @best is some(puzzle) { is_readable(puzzle) }
   claim if @best is some(puzzle) { not @taken.likenesses.has(puzzle.likeness()) }
 
-// Returns how many figures to try before settling for this puzzle. Once a long search has found no
-// new order, later puzzles of that kind don't wait for one.
-fn Search.figures_to_try(self, best: Puzzle) -> Int {
-  fact = @practiced else return figures_to_compare
-  if @taken.repeats(best.chain) == 0 or @taken.exhausted.has((fact, @step_count)) {
-    return figures_to_compare
-  }
-
-  figures_before_repeating_an_order
+// A key that's like another is only taken once the search has run to its end. After that, later
+// puzzles of the same kind don't wait for a new tally.
+fn Search.can_settle(self) -> Bool {
+  best = @best else return false
+  @taken.repeats(best.chain) == 0 or @taken.exhausted.has((@practiced, @step_count))
 }
 
-// An order that the sheet has used less counts for more than any merit.
+// A tally that the sheet has used less counts for more than any merit.
 fn Search.rank(self, chain: Chain, figure: Figure) -> (Int, Int) {
   (-@taken.repeats(chain), merit(chain, figure))
 }
