@@ -45,6 +45,29 @@ test "a puzzle isn't set if a longer way than its key does without a given" {
   expect puzzle.likeness() != Likeness { givens: [30, 111, 150], answer: 39 }
 }
 
+// In the first, x is half of a square's corner, which is an exterior angle of an isosceles
+// triangle. In the second, the 88° and the 92° are in a parallelogram, so their sum is known.
+test "a puzzle isn't set if simultaneous equations do without a given" {
+  (seed, step_count, names, once_set) = each(
+    (
+      354671621,
+      4,
+      "point,adjacent,triangle,exterior,isosceles,square,cointerior",
+      Likeness { givens: [135], answer: 45 },
+    ),
+    (
+      68,
+      3,
+      "alternate,isosceles,quadrilateral,corresponding",
+      Likeness { givens: [77, 88, 92], answer: 103 },
+    ),
+  )
+
+  var rng = random.stream(seed, 0)
+  puzzle = make(Syllabus.read(names), step_count, edit rng) else panic("these facts have a puzzle")
+  expect puzzle.likeness() != once_set
+}
+
 test "facts that lead nowhere make no puzzle" {
   var rng = random.new(1)
   expect make(Syllabus { facts: [:square] }, 2, edit rng) is none
