@@ -13,11 +13,11 @@ pub type Chain {
   pub readonly steps: List<Step> = [],
 }
   // Every fact that's cited is one that the class has covered.
-  claim every step in @steps { is_covered(step, @syllabus) }
+  claim every step in @steps { is_covered(step.relation, @syllabus) }
   claim every at, step in @steps { follows(step, @givens, @steps[..at]) }
 
-spec fn is_covered(step: Step, syllabus: Syllabus) -> Bool {
-  every fact in step.relation.reason.facts() { syllabus.facts.has(fact) }
+spec fn is_covered(relation: Relation, syllabus: Syllabus) -> Bool {
+  every fact in relation.reason.facts() { syllabus.facts.has(fact) }
 }
 
 // Whether the relation is true when the angles have these sizes.
@@ -49,7 +49,7 @@ pub fn Chain.new(syllabus: Syllabus, givens: [Angle]) -> Chain { Chain { syllabu
 
 // Returns false, and adds nothing, unless the step is permitted and follows from what's known.
 pub fn Chain.add(edit self, step: Step) -> Bool {
-  claim result == (is_covered(step, @syllabus) and follows(step, @givens, old @steps))
+  claim result == (is_covered(step.relation, @syllabus) and follows(step, @givens, old @steps))
   claim @steps == if result { old @steps + [step] } else { old @steps }
 
   relation = step.relation
@@ -91,18 +91,29 @@ fn Chain.knows(self, angle: Angle) -> Bool {
   @givens.has(angle) or @steps.any(step => step.angle == angle)
 }
 
-// Leave this given out, and the others and the chain's sums allow a different last angle.
-pub spec fn matters(given: Angle, chain: Chain) -> Bool {
-  any shifts: Shifts { changes_the_answer(shifts, given, chain) }
+// Leave this given out, and the others allow a different last angle, even if the chain's sums and
+// all of these relations that are permitted have to hold at once.
+pub spec fn matters(given: Angle, chain: Chain, relations: [Relation]) -> Bool {
+  any shifts: Shifts { changes_the_answer(shifts, given, chain, relations) }
 }
 
-spec fn changes_the_answer(shifts: Shifts, given: Angle, chain: Chain) -> Bool {
+spec fn changes_the_answer(
+  shifts: Shifts,
+  given: Angle,
+  chain: Chain,
+  relations: [Relation],
+) -> Bool {
   last = chain.steps.last() else return false
   shifts.of(last.angle) != 0
     and (every other in chain.givens { other == given or shifts.of(other) == 0 })
-    and every step in chain.steps {
-      adds_up(step.relation, angle => angle.degrees() + shifts.of(angle))
+    and (every step in chain.steps { stays_true(step.relation, shifts) })
+    and every relation in relations {
+      if is_covered(relation, chain.syllabus) { stays_true(relation, shifts) }
     }
+}
+
+spec fn stays_true(relation: Relation, shifts: Shifts) -> Bool {
+  adds_up(relation, angle => angle.degrees() + shifts.of(angle))
 }
 
 // How many degrees some angles grow by. The rest stay as they are.
@@ -112,7 +123,7 @@ fn Shifts.of(self, angle: Angle) -> Int { @by_angle.get(angle) else 0 }
 
 // Whether this given's letter is still in the last angle, once the sums are simplified.
 pub fn Chain.depends_on(self, given: Angle) -> Bool {
-  claim if result { matters(given, self) }
+  claim if result { matters(given, self, []) }
 
   shifts = @shifts_from(given)
   fits = @givens.all(other => other == given or shifts.of(other) == 0)

@@ -57,16 +57,19 @@ pub fn measurements(figure: Paper) -> List<List<Int>> {
   )
 }
 
-// There's no shorter way to x. With a given left out, the others lead neither to it nor to x.
+// There's no shorter way to x. With a given left out, the others lead neither to it nor to x, and
+// simultaneous equations leave x open.
 fn mark_difficulty(figure: Paper, pupil: Pupil, step_count: Int) {
   givens = figure.arced("given")
   expect 1 <= givens.size <= 5
   target = figure.arced("target")[0]
   expect pupil.fewest_steps(target, givens) == step_count
+  expect pupil.can_solve_for(target, givens)
   for given in givens {
     others = givens.filter(other => other != given)
     expect pupil.fewest_steps(given, others) is none
     expect pupil.fewest_steps(target, others) is none
+    expect not pupil.can_solve_for(target, others)
   }
 }
 

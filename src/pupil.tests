@@ -8,15 +8,20 @@ import ./textbook { Link }
 type Id = Size
 
 // For each angle, `ways` has the sets of others that it follows from in one step.
-pub type Pupil { corners: List<Corner>, ways: List<List<List<Id>>> }
+pub type Pupil { corners: List<Corner>, ways: List<List<List<Id>>>, equations: Set<Equation> }
+
+// Some angles and their multiples, which have a fixed sum.
+type Equation = List<(Id, Int)>
 
 pub fn Pupil.new(links: [Link], covered: [Text]) -> Pupil {
-  var pupil = Pupil { corners: [], ways: [] }
+  var pupil = Pupil { corners: [], ways: [], equations: Set() }
   for link in links.filter(link => link.facts.all(fact => covered.has(fact))) {
     for corner in link.corners { pupil.corners.push_unique(corner) }
     pupil.ways.grow_to(pupil.corners.size, [])
     ids = pupil.ids(link.corners).sorted()
     for id in ids { pupil.ways[id].push_unique(ids.filter(other => other != id)) }
+    terms = List.filled_by(ids.size, at => (pupil.ids(link.corners)[at], link.multiples()[at]))
+    pupil.equations.add(terms.sorted())
   }
 
   pupil
@@ -97,6 +102,33 @@ fn count_apart(hurdles: [List<Id>]) -> Int {
   count
 }
 
+// Whether the givens and all the equations, solved together, allow the angle only one size. They do
+// if an equation that gave its size would tell the pupil nothing new.
+pub fn Pupil.can_solve_for(self, to: Corner, givens: [Corner]) -> Bool {
+  var rows = List<Row>()
+  for equation in @equations { _ = @learn(equation, edit rows) }
+  for id in @ids(givens) { _ = @learn([(id, 1)], edit rows) }
+  not @learn([(@ids([to])[0], 1)], edit rows)
+}
+
+// An equation with a multiple for every angle. That of `lead` is 1 here, and 0 in all later rows.
+data Row { lead: Id, multiples: List<F64> }
+
+// Adds a row for the equation, or returns false if it follows from the rows that are there.
+fn Pupil.learn(self, equation: [(Id, Int)], edit rows: List<Row>) -> Bool {
+  var rest = List.filled(@corners.size, 0.0)
+  for (id, multiple) in equation { rest[id] = F64(multiple) }
+  for row in rows {
+    times = rest[row.lead]
+    if times == 0.0 { continue }
+    for id, multiple in row.multiples { rest[id] -= times * multiple }
+  }
+
+  lead = rest.find_where(multiple => multiple.abs() > 1e-9) else return false
+  rows.push(Row { lead, multiples: rest.map(multiple => multiple / rest[lead]) })
+  true
+}
+
 fn angle(number: Int) -> Corner { Corner { vertex: vec2(0.0, 0.0), arms: [0, number] } }
 
 fn tie(fact: Str, numbers: [Int]) -> Link { Link { facts: [fact], corners: numbers.map(angle) } }
@@ -109,4 +141,12 @@ test "the pupil takes the fewest steps that their facts allow, and never argues 
   expect Pupil(links, ["line"]).fewest_steps(angle(9), [angle(1)]) == 4
   expect Pupil(links, ["line", "point"]).fewest_steps(angle(9), [angle(1)]) == 3
   expect Pupil(links, ["line", "point"]).fewest_steps(angle(8), [angle(1)]) is none
+}
+
+test "the pupil solves equations together, where no one of them finds an angle" {
+  links = [tie("exterior", [1, 2, 3]), tie("isosceles", [2, 3])]
+  pupil = Pupil(links, ["exterior", "isosceles"])
+  expect pupil.fewest_steps(angle(2), [angle(1)]) is none
+  expect pupil.can_solve_for(angle(2), [angle(1)]) and not pupil.can_solve_for(angle(2), [])
+  expect not Pupil(links, ["exterior"]).can_solve_for(angle(2), [angle(1)])
 }

@@ -35,8 +35,10 @@ spec fn is_plain(angle: Angle, figure: Figure) -> Bool {
   angle.degrees() != 90 and figure.leaves_whole(angle)
 }
 
+// With any one given left out, all the permitted equations in the figure leave x open.
 pub spec fn needs_every_given(puzzle: Puzzle) -> Bool {
-  every given in puzzle.chain.givens { chains.matters(given, puzzle.chain) }
+  relations = survey.all_relations_in(puzzle.drawing.figure)
+  every given in puzzle.chain.givens { chains.matters(given, puzzle.chain, relations) }
 }
 
 // If it practices a fact, its key cites that, and a search has found no way round it.

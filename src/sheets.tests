@@ -101,6 +101,17 @@ test "a class that doesn't know the angles on a line needs every given" {
   _ = marked(each(0..10), Syllabus { facts: [Fact.point, Fact.vertical] + more }, 3)
 }
 
+// A class that has skipped the simplest facts can often get them back from two equations.
+test "a class with gaps in its facts needs every given, even by simultaneous equations" (
+  seed: Int,
+  more: [Fact; 2],
+) {
+  set_time_limit(120s)
+  for names in ["alternate,corresponding,quadrilateral", "point,exterior,isosceles,square"] {
+    _ = marked(seed, Syllabus { facts: Syllabus.read(names).facts + more }, 3)
+  }
+}
+
 test "a class that knows some fixed angles gets no given that cancels" {
   _ = marked(each(0..10), Syllabus { facts: [:triangle, :exterior, :equilateral, :square] }, 3)
 }

@@ -5,6 +5,17 @@ import ./paper { Corner, Paper, Spot, heading, opposite, sweep }
 // These facts tie these angles together, so that any one of the angles follows from the rest.
 pub data Link { facts: List<Text>, corners: List<Corner> }
 
+// As an equation, the link says that these multiples of its angles have a fixed sum.
+pub fn Link.multiples(self) -> List<Int> {
+  ones = List.filled(@corners.size - 1, 1)
+  match @facts.join(" ") {
+    "vertical" | "alternate" | "corresponding" | "isosceles" | "adjacent" => ones + [-1]
+    "exterior" => [-1, 1, 1]
+    "isosceles triangle" => [1, 2]
+    else => ones + [1]
+  }
+}
+
 // `squares` has the corners of each shape that the question calls a square.
 pub fn links_in(figure: Paper, squares: [List<Spot>]) -> List<Link> {
   var links = List<Link>()
