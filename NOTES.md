@@ -14,8 +14,8 @@ None.
 6. I can read every label: none touches another label or a line, or runs off the picture.
 7. No puzzle comes twice on a sheet, even turned, flipped, relettered or with spare lines added.
 8. A saved worksheet has its own two keys beside it, and never another sheet's.
-9. The answer depends on every given. With a letter for each given, the key's sums leave every letter
-   in x. With any one left out, the permitted facts don't find x in any number of steps.
+9. The answer depends on every given, however the permitted facts are combined. With any one left out,
+   they leave x open, even when all their equations in the figure are solved together.
 10. Saving never changes or removes a worksheet or key that's already there.
 11. A worksheet and its two keys show the same code.
 12. Every puzzle on a practice sheet needs the fact whose turn it is. Its key cites it, and the other
@@ -32,7 +32,9 @@ None.
 - A sheet is one SVG, however long, for now.
 - A step finds one angle by one fact. The exception goes between an isosceles triangle's apex and a
   base angle, and needs both `isosceles` and `triangle`. It practices either.
-- Simultaneous equations don't make a given spare, and aren't a way round a practiced fact.
+- Simultaneous equations aren't a shorter way, or a way round a practiced fact.
+- Only the permitted facts' equations make a given spare, with any straight or reflex angles. A fact
+  that the class hasn't covered may still show that x doesn't need one.
 - A square's 90° is a step, even at the marked corner.
 - Adding or subtracting adjacent angles is a fact, `adjacent`, which has to be permitted.
 - Keys find no straight or reflex angles, and use no concave quadrilaterals. A shorter way that does

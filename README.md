@@ -165,7 +165,9 @@ the first three fails, the command stops. If another does, it looks for a differ
 - The key has as many steps as you asked for that puzzle.
 - A practice puzzle's key cites its fact, and a search has found no way round it in as few steps. That
   the search misses no way is only tested.
-- No given cancels. Leave any one out, and the others and the key's sums allow a different x.
+- x depends on every given. Leave any one out, and the others allow a different x, even when the key's
+  sums and all the permitted equations that were found in the figure have to hold at once. That no
+  equation is missed is only tested.
 
 **Only tested.** A marker that shares no code with the program reads whole printed sheets and both
 keys, and measures the figures. It checks that:
@@ -178,10 +180,9 @@ keys, and measures the figures. It checks that:
 - Both keys name the practiced fact, and the first step that cites it.
 - The whole command at the foot is on the page.
 - When the printed sums are worked with a letter for each given, every letter is still in x.
-- There's no shorter way to x, even by reflex angles, and no way of any length that leaves out a given.
-  There's no way as short as the key's without the practiced fact.
-  The command searches for those too, but its searches aren't proved. The marker finds the
-  relations afresh from the picture, and works the puzzle itself.
+- There's no shorter way to x, even by reflex angles, and no way that leaves out a given, even by
+  simultaneous equations. There's no way as short as the key's without the practiced fact. The marker
+  finds the relations afresh from the picture, and works the puzzle itself.
 
 It's also only tested that no two keys are alike while another can be found, that a larger `--count` just
 adds puzzles unless there's a ramp or a swap, that six puzzles come quickly, that the code changes with the
@@ -194,7 +195,7 @@ Two different sheets share a code by chance about once in a million.
 |-|-|
 | angles, plane, figures, growth | grow a figure whose lines run in whole degrees |
 | facts, relations, survey | record how its angles relate |
-| solver, chains | find steps, and check them |
+| solver, equations, chains | find steps, see whether x needs each given, and check both |
 | drawings, labels, boards | fit the marks and labels, or call the figure crowded |
 | plans, ramps | say how many steps each puzzle has, and what it practices |
 | puzzles | try figures, givens and targets, and keep the best |

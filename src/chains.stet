@@ -1,6 +1,7 @@
 // A chain of deductions. The solver proposes the steps, and this module decides whether they
 // follow.
 import ./angles { Angle }
+import ./equations { Shifts }
 import ./facts { Fact, Syllabus }
 import ./relations { Relation }
 
@@ -116,44 +117,29 @@ spec fn stays_true(relation: Relation, shifts: Shifts) -> Bool {
   adds_up(relation, angle => angle.degrees() + shifts.of(angle))
 }
 
-// How many degrees some angles grow by. The rest stay as they are.
-data Shifts { by_angle: Map<Angle, Int> }
+// Whether the last angle is left open without this given, when the chain's sums and those of these
+// relations that are permitted are solved together.
+pub fn Chain.depends_on(self, given: Angle, relations: [Relation]) -> Bool {
+  claim if result { matters(given, self, relations) }
 
-fn Shifts.of(self, angle: Angle) -> Int { @by_angle.get(angle) else 0 }
-
-// Whether this given's letter is still in the last angle, once the sums are simplified.
-pub fn Chain.depends_on(self, given: Angle) -> Bool {
-  claim if result { matters(given, self, []) }
-
-  shifts = @shifts_from(given)
-  fits = @givens.all(other => other == given or shifts.of(other) == 0)
-    and @steps.all(step => excess(step.relation, angle => shifts.of(angle)) == 0)
-  if not fits {
-    panic("each step finds a new angle, so it leaves the earlier sums true")
-  }
-
-  shifts.of(@target()) != 0
+  others = @givens.filter(other => other != given)
+  sums = @steps.map(step => step.relation)
+    + relations.filter(relation => relation.reason.is_permitted(@syllabus))
+  shifts = equations.shifts_that_move(@target(), others, sums) else return false
+  fits = shifts.of(@target()) != 0
+    and others.all(other => shifts.of(other) == 0)
+    and sums.all(sum => is_true_after(shifts, sum))
+  if not fits { panic("the shifts solve the equations") }
+  true
 }
 
-// Moves one given, and follows that through the sums. Each angle's shift is then in proportion to
-// how much of the given's letter it has.
-fn Chain.shifts_from(self, given: Angle) -> Shifts {
-  var shifts = Shifts { by_angle: Map.of_pairs([(given, 1)]) }
-  for step in @steps {
-    to_cancel = excess(step.relation, angle => shifts.of(angle))
-    shares = excess(step.relation, angle => Int(angle == step.angle))
+fn is_true_after(shifts: Shifts, relation: Relation) -> Bool {
+  claim result == stays_true(relation, shifts)
 
-    // Scaling the others, in place of dividing this one, keeps them all whole.
-    for _, edit shift in shifts.by_angle { shift *= shares }
-    shifts.by_angle[step.angle] = -to_cancel
+  relation.parts.sum(part => part.degrees() + shifts.of(part)) == match relation.total {
+    :degrees(degrees) => degrees
+    :angle(whole) => whole.degrees() + shifts.of(whole)
   }
-
-  shifts
-}
-
-// Returns how much more the relation's parts grow than its total does.
-fn excess(relation: Relation, shift: fn(Angle) -> Int) -> Int {
-  relation.parts.sum(shift) - if relation.total is :angle(whole) { shift(whole) } else { 0 }
 }
 
 // A pupil who is right can't disagree with the key. Whatever sizes they give the angles, if those

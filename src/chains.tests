@@ -45,6 +45,14 @@ test "a given counts if half of it is left, and not if its halves cancel it" {
   var chain = Chain(Syllabus.everything(), [apex])
   for (parts, total, angle, has_apex) in sums {
     expect chain.add(Step { relation: Relation { reason: :adjacent, parts, total }, angle })
-    expect chain.depends_on(apex) == has_apex
+    expect chain.depends_on(apex, []) == has_apex
   }
+}
+
+test "a given is spare if other relations settle the answer, so long as they're permitted" {
+  settled = Relation { reason: :equilateral([0, 1, 2]), parts: [acute], total: :degrees(50) }
+  knows_it = each(false, true)
+  var chain = Chain(Syllabus.read(if knows_it { "line,equilateral" } else { "line" }), [acute])
+  expect chain.add(on_line(180))
+  expect chain.depends_on(acute, [settled]) == not knows_it
 }

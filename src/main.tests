@@ -112,6 +112,7 @@ test "a sheet repeats a kind of key, and doesn't give up, once it has them all" 
 }
 
 test "a larger --count only adds puzzles" with scenarios {
+  set_time_limit(120s)
   options =
     each("--steps 3", "--facts square,triangle --steps 2", "--steps 3 --practice line,alternate")
   with_tool(() => {

@@ -213,10 +213,11 @@ fn Search.consider(edit self, chain: Chain, drawing: Drawing) {
   }
 
   if @taken.likenesses.has(likeness_of(chain)) { return }
-  if not chain.givens.all(given => chain.depends_on(given)) { return }
   placed = labels.arrange(drawing, chain) catch labels.Crowded {} { return }
   if @practiced is some(fact) and has_way_round(fact, chain, figure) { return }
-  if is_easier_than_its_key(chain, figure) { return }
+  relations = survey.all_relations_in(figure)
+  if not chain.givens.all(given => chain.depends_on(given, relations)) { return }
+  if Solver(relations, chain.syllabus).has_shortcut(chain) { return }
   @best = Puzzle { drawing, chain, labels: placed, practiced: @practiced }
 }
 
@@ -224,15 +225,6 @@ fn Search.consider(edit self, chain: Chain, drawing: Drawing) {
 fn has_way_round(fact: Fact, chain: Chain, figure: Figure) -> Bool {
   pupil = Solver(survey.all_relations_in(figure), chain.syllabus.without(fact))
   pupil.has_way_within(chain.steps.size, chain)
-}
-
-// Whether a pupil could find x in fewer steps, or in any number without one of the givens. They may
-// use angles that no key would.
-fn is_easier_than_its_key(chain: Chain, figure: Figure) -> Bool {
-  pupil = Solver(survey.all_relations_in(figure), chain.syllabus)
-  target = chain.target()
-  chain.givens.any(given => pupil.can_find(target, chain.givens.filter(other => other != given)))
-    or pupil.has_shortcut(chain)
 }
 
 // A label would be unclear in an angle that has a line through it, and a right angle can be

@@ -1,0 +1,42 @@
+import random
+import ./facts { Syllabus }
+import ./samples
+import ./solver { Solver }
+import ./survey
+
+// In the flag, these are ∠ACB, ∠BAC and ∠CBD.
+const apex = Angle { vertex: 2, from: 250, to: 290 }
+const base = Angle { vertex: 0, from: 0, to: 70 }
+const outside = Angle { vertex: 1, from: 0, to: 110 }
+
+fn flag_relations(names: Str) -> List<Relation> {
+  syllabus = Syllabus.read(names)
+  survey.relations_in(samples.marked_flag()).filter(sum => sum.reason.is_permitted(syllabus))
+}
+
+// Each of the equations has two unknown angles.
+test "three equations settle an angle that no two of them do" {
+  expect shifts_that_move(base, [apex], flag_relations("line,exterior,isosceles")) is none
+  for names in ["line,exterior", "line,isosceles", "exterior,isosceles"] {
+    expect shifts_that_move(base, [apex], flag_relations(names)) is not none
+  }
+}
+
+test "with nothing fixed, the apex shrinks by twice what a base angle grows" {
+  shifts = shifts_that_move(base, [], flag_relations("all")) else panic("the flag can be stretched")
+  expect shifts.of(apex) == -2 * shifts.of(base) and shifts.of(outside) == -shifts.of(base)
+}
+
+test "on any figure, shifts keep every relation true, and move nothing that steps would find" (
+  seed: Int,
+) {
+  var rng = random.new(seed)
+  sums = survey.all_relations_in(samples.overgrown(seed, Syllabus.everything()))
+  pupil = Solver(sums, Syllabus.everything())
+  fixed = rng.sample(pupil.angles, 2)
+  for target in rng.sample(pupil.angles, 5) {
+    shifts = shifts_that_move(target, fixed, sums) else continue
+    expect shifts.of(target) != 0 and not pupil.can_find(target, fixed)
+    expect fixed.all(angle => shifts.of(angle) == 0) and sums.all(sum => shifts.excess(sum) == 0)
+  }
+}
