@@ -515,6 +515,18 @@ test "a key that's printed with an option left out shows another code" with scen
   })
 }
 
+test "a key that's printed without --facts has another code, if only its steps differ"
+    with scenarios {
+  names = every_name().filter(name => name != "alternate")
+  with_tool(() => {
+    own = saved(40, "--facts {names.join(",")}", "own")
+    other = saved(40, "")
+    expect own.puzzles().map(puzzle => puzzle.figure)
+      == other.puzzles().map(puzzle => puzzle.figure)
+    expect other.plain_key.contains("Alternate") and other.code() != own.code()
+  })
+}
+
 test "the key cites only the facts that were named" with scenarios {
   with_tool(() => {
     key = run_command("--seed 1 --facts line,triangle --print text").stdout
