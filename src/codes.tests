@@ -1,7 +1,11 @@
+import random
 import ./angles { Angle }
+import ./chains { Chain, Step }
 import ./drawings
-import ./facts { Syllabus }
+import ./facts { Fact, Syllabus }
 import ./figures { Figure }
+import ./puzzles
+import ./relations { Relation }
 import ./samples
 import ./solver { Solver }
 import ./survey
@@ -56,11 +60,61 @@ test "another given or another x changes the code" {
   expect Set.of(sheets.map(only => code_of([only]))).size == sheets.size
 }
 
-test "the same puzzle has the same code, however it was drawn or solved" {
+test "the same puzzle has the same code, however it was drawn and whatever it practices" {
   expect code_with(redrawn_flag([0, 1, 2, 3, 4])) == code_with(samples.flag())
 
+  plain = puzzle(apex, outside)
+  expect code_of([Puzzle { ..plain, practiced: :isosceles }]) == code_of([plain])
+}
+
+// Returns other keys to the same puzzle: with a fact left out, or with two steps changed round.
+fn other_keys(key: Chain, figure: Figure) -> List<Chain> {
+  var keys = List<Chain>()
+  for fact in Fact.all {
+    solver = Solver(survey.relations_in(figure), key.syllabus.without(fact))
+    if not key.givens.all(given => solver.angles.has(given)) { continue }
+    keys += solver.chains(key.givens, key.steps.size)
+      .filter(other => other.target() == key.target())
+  }
+
+  for at in 1..key.steps.size - 1 {
+    var steps = key.steps, reordered = Chain(key.syllabus, key.givens)
+    steps.swap(at - 1, at)
+    if steps.all(step => reordered.add(step)) { keys.push(reordered) }
+  }
+
+  keys
+}
+
+test "two keys to one puzzle have the same code just if they have the same steps" {
+  var verdicts = Set<Bool>()
+  for seed in 0..60 {
+    var rng = random.new(seed)
+    made = puzzles.make(Syllabus.everything(), 2 + seed % 5, edit rng) else panic("there is one")
+    for chain in other_keys(made.chain, made.drawing.figure) {
+      has_same_steps = chain.steps == made.chain.steps
+      expect (code_of([Puzzle { ..made, chain }]) == code_of([made])) == has_same_steps
+      verdicts.add(has_same_steps)
+    }
+  }
+
+  expect verdicts.size == 2
+}
+
+test "another sum or another reason changes the code, though each step finds the same angle" {
   by_line = puzzle(apex, outside, Syllabus { facts: [:line, :triangle, :isosceles] })
-  by_exterior = puzzle(apex, outside, Syllabus { facts: [:triangle, :exterior, :isosceles] })
-  expect by_line.chain.steps != by_exterior.chain.steps
-  expect code_of([by_line]) == code_of([by_exterior])
+  last = by_line.chain.steps[1]
+  changes = [
+    last.relation,
+    Relation { ..last.relation, reason: :adjacent },
+    Relation { ..last.relation, parts: [apex, outside], total: :degrees(150) },
+  ]
+
+  codes = changes.map(relation => {
+    var chain = Chain(Syllabus.everything(), [apex])
+    expect chain.add(by_line.chain.steps[0]) and chain.add(Step { ..last, relation })
+    code_of([Puzzle { ..by_line, chain }])
+  })
+
+  expect Set.of(codes).size == 3
 }
