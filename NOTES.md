@@ -17,7 +17,8 @@ None.
 9. The answer depends on every given, however the permitted facts are combined. With any one left out,
    they leave x open, even when all their equations in the figure are solved together.
 10. Saving never changes or removes a worksheet or key that's already there.
-11. A worksheet and its two keys show the same code.
+11. A worksheet and its two keys show the same code. Keys with the same code have the same steps, but
+    for chance.
 12. Every puzzle on a practice sheet needs the fact whose turn it is. Its key cites it, and the other
     permitted facts offer no way to x in as few steps, even by reflex angles.
 13. Every rule for puzzles, codes and saving holds on ramps, practice sheets and swapped sheets too. If
@@ -71,8 +72,9 @@ None.
   and the files' names. A refusal names the first item that isn't a puzzle's number.
 - A refused list's message names the first unknown name, or else the first that isn't permitted.
   Among other names, `all` is unknown.
-- A sheet's code depends on its puzzles alone: their order, figures, marks, letters, givens and x. The
-  command, the key's steps, the colors and where a label sits make no difference.
+- A sheet's code depends on its puzzles (their order, figures, marks, letters, givens and x) and on
+  their keys' steps as they're printed (their order, angles, sums and reasons). The command, the note
+  of what's practiced, the colors and where a label sits make no difference.
 - A saved file differs if any byte does, even in the command at its foot. A refusal names the first of
   the worksheet, the illustrated key and the plain key that differs.
 - A save that fails or is stopped may leave keys and no worksheet. The same command finishes it.

@@ -16,7 +16,7 @@ Each sheet ends with the command that makes it again. Add `--print key` to that 
 key, or `--print text`:
 
     $ out/chase --seed 2027 --count 1 --print text
-    Sheet 157988
+    Sheet 918164
 
     Puzzle 1: x = 135°
     Given ∠ACB = 41° and ∠EAH = 37°.
@@ -32,8 +32,9 @@ key, or `--print text`:
     chase --seed 2027 --steps 4 --count 1 --facts all
 
 **Compare the codes before you mark.** A worksheet and both of its keys have the same six digits at
-the top, after "Sheet". A key with another code is for other puzzles: an option was left out, or
-another version of `chase` made them from that seed. So keep the keys that `--out` saves.
+the top, after "Sheet". A key with another code is for other puzzles, or has other steps, which may cite
+a fact that your class hasn't covered. Either an option was left out, or another version of `chase` made
+it from that seed. So keep the keys that `--out` saves.
 
 `--out` never replaces a file. If one of the sheet's three files is already there and differs, it
 saves nothing, so choose another folder or seed. Saving the very same sheet again restores any file
@@ -59,7 +60,7 @@ second. Expect repeats:
 `--practice` asks for today's facts, and `--steps LOW-HIGH` goes from easy to hard. Either works alone.
 
     $ out/chase --seed 21 --steps 2-4 --count 3 --practice alternate,cointerior --print text
-    Sheet 302112
+    Sheet 037754
 
     Puzzle 1: x = 44° (practices alternate in step 2)
     Given ∠ABC = 68°.
@@ -103,7 +104,7 @@ puzzle has the same steps and practices the same fact. The others stay as they w
 This is the lesson above, with another puzzle 2:
 
     $ out/chase --seed 21 --steps 2-4 --count 3 --practice alternate,cointerior --swap 2 --print text
-    Sheet 643681
+    Sheet 020054
 
     Puzzle 1: x = 44° (practices alternate in step 2)
     …
@@ -186,9 +187,8 @@ keys, and measures the figures. It checks that:
 
 It's also only tested that no two keys are alike while another can be found, that a larger `--count` just
 adds puzzles unless there's a ramp or a swap, that six puzzles come quickly, that the code changes with the
-puzzles and with nothing else, and that a saved worksheet has its own keys despite a full disk, a kill or a
-second run.
-Two different sheets share a code by chance about once in a million.
+puzzles and their keys' steps and with nothing else, and that a saved worksheet has its own keys despite a
+full disk, a kill or a second run. Two different sheets share a code by chance about once in a million.
 
 ## The code
 | In src/ | Job |

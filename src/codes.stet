@@ -1,10 +1,11 @@
 // Works out the code that ties a worksheet to its keys. It goes by what a pupil is shown and asked,
-// and not by the command, the key's steps or the order in which a puzzle's parts were made.
+// and by the key's steps, and not by the command or the order in which a puzzle's parts were made.
 import xxh
 import ./angles { Point }
 import ./labels { letter }
 import ./plane { Position, Segment }
 import ./puzzles { Puzzle }
+import ./wording
 
 // Returns six digits.
 pub fn code_of(sheet: [Puzzle]) -> Text {
@@ -28,6 +29,10 @@ fn description(puzzle: Puzzle) -> Text {
   }
 
   parts.push("x {name(figure.points_of(chain.target()))}")
+  for at, step in wording.explain(chain, figure).steps {
+    parts.push("step {at + 1} {step.working} {step.reason}")
+  }
+
   parts.sorted().join("; ")
 }
 

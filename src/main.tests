@@ -455,7 +455,7 @@ test "a long list of swaps fits the foot of both pictures" with scenarios {
 test "a seed still makes the puzzle in the README" with scenarios {
   with_tool(() => {
     expect run_command("--seed 2027 --count 1 --print text").stdout == """
-      Sheet 157988
+      Sheet 918164
 
       Puzzle 1: x = 135°
       Given ∠ACB = 41° and ∠EAH = 37°.
@@ -477,14 +477,14 @@ test "a seed still makes the puzzle in the README" with scenarios {
 test "a seed still makes the lesson in the README" with scenarios {
   with_tool(() => {
     expect saved(21, "--steps 2-4 --count 3 --practice alternate,cointerior").code()
-      == "Sheet 302112"
+      == "Sheet 037754"
   })
 }
 
 test "a seed still makes the swap in the README" with scenarios {
   with_tool(() => {
     expect swapped(21, "--steps 2-4 --count 3 --practice alternate,cointerior", "2").code()
-      == "Sheet 643681"
+      == "Sheet 020054"
   })
 }
 
