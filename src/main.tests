@@ -224,6 +224,26 @@ test "a practice sheet uses each kind of key that there is, and then repeats the
   })
 }
 
+fn no_turn(names: Str, count: Int) -> Text {
+  "chase: this sheet has no turn for {names}. With --count {count}, every listed fact gets one.\n"
+}
+
+test "facts that get no turn are named, and the sheet is still saved" with scenarios {
+  set_time_limit(120s)
+  last_seven = "isosceles, equilateral, square, quadrilateral, alternate, corresponding, cointerior"
+  (options, stderr) = each(
+    ("--practice all", no_turn(last_seven, 13)),
+    ("--practice all --count 12", no_turn("cointerior", 13)),
+    ("--steps 3 --count 2 --practice line,line,triangle,line", no_turn("triangle", 3)),
+  )
+
+  with_tool(() => {
+    expect run_command("--seed 1 {options} --out sheets")
+      == CommandResult { stdout: "Saved 1-worksheet.svg, 1-key.svg and 1-key.txt.\n", stderr }
+    expect printout_of(1).puzzles().size > 0
+  })
+}
+
 test "a fact that isn't permitted can't be practiced" with scenarios {
   with_tool(() => {
     expect run_command(
