@@ -244,6 +244,40 @@ test "facts that get no turn are named, and the sheet is still saved" with scena
   })
 }
 
+type ShortCount = Int where 1 <= it <= 5
+type FactAt = Int where 0 <= it < 4
+
+test "each listed fact is either practiced or named, with the least count that will do" (
+  list: [FactAt; 5],
+  count: ShortCount,
+) with scenarios {
+  set_time_limit(120s)
+  names = list.map(at => "{["triangle", "line", "alternate", "isosceles"][at]}")
+  with_tool(() => {
+    options = "--seed 1 --steps 2 --practice {names.join(",")} --print text"
+    outcome = run_command("{options} --count {count}")
+    missed = Set.of(names).keys().filter(name => not outcome.stdout.contains("practices {name} "))
+    var enough = 1
+    while Set.of(names[..enough]) != Set.of(names) { enough += 1 }
+    expect outcome.exit_code == 0
+    expect outcome.stderr == if missed.is_empty() { "" } else { no_turn(missed.join(", "), enough) }
+  })
+}
+
+test "facts that get no turn are named whenever a sheet is made, and only then" with scenarios {
+  options = "--seed 5 -n 1 -s 2 --practice line,triangle"
+  with_tool(() => {
+    for more in ["", "--print key", "--swap 1"] {
+      outcome = run_command("{options} {more}")
+      expect outcome.exit_code == 0 and outcome.stderr == no_turn("triangle", 2)
+    }
+
+    write_file("sheets/5-key.txt", "mine")
+    expect run_command("{options} --out sheets") == refusal("5-key.txt")
+    expect run_command("{options} --list-facts").stderr == ""
+  })
+}
+
 test "a fact that isn't permitted can't be practiced" with scenarios {
   with_tool(() => {
     expect run_command(
