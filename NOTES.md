@@ -66,6 +66,8 @@ None.
   for that many steps and any practiced fact. Later puzzles and swaps of that kind search briefly, and
   take the least used kind of key that they find. A swap that takes the last key of its kind off the
   sheet starts the long searches again.
+- The line about facts that got no turn comes once the sheet is printed or saved, and not if that
+  fails. It names a fact even if another puzzle's key happens to cite it.
 - The command at the foot has `--practice` as I gave it, without spaces, so `all` stays `all`. On a
   picture, a long one goes on more rows, and a row that ends with a comma runs on with no space.
 - A number in `--swap` is digits alone. Spaces around it and zeros before it are left out of the foot

@@ -95,6 +95,12 @@ The puzzles take the facts in turn, going round again. Name one twice for more t
 for each permitted fact. A puzzle *needs* its fact: the other permitted facts offer no way to x in as
 few steps. Both keys say what's practiced, and the questions don't, though the command at the foot does.
 
+If the sheet is too short for the list, it's still made, and a line on standard error says what's left out:
+
+    $ out/chase --seed 1 --count 11 --practice all --out sheets
+    Saved 1-worksheet.svg, 1-key.svg and 1-key.txt.
+    chase: this sheet has no turn for corresponding, cointerior. With --count 13, every listed fact gets one.
+
 A ramp's steps rise evenly, with halves rounded down, so `2-5` gives six puzzles 2, 3, 3, 4, 4 and 5.
 If a puzzle isn't found, the message gives its number, steps and fact, and nothing takes its place.
 
@@ -140,7 +146,7 @@ proofs take it to have.
 
 **Proved:**
 - A sheet has as many puzzles as you asked for, each with one to five givens.
-- The puzzles take the practice list's facts in turn.
+- The puzzles take the practice list's facts in turn. The line about facts that get none is only tested.
 - A ramp's steps are the nearest whole numbers to an even rise, with halves rounded down, and never
   fall. That each puzzle takes its own place on the ramp is only tested.
 - No two puzzles have both the same sizes for their givens and the same answer, so none is a copy. Two

@@ -159,12 +159,17 @@ fn run(options: Options) {
 
   seed = options.seed else Random.below(1_000_000_000)
   batch = make_batch(plan, seed)
-  if options.out is some(folder) { return save(batch, folder.path(), plan.file_prefix(seed)) }
-  io.write_stdout(match options.print else :worksheet {
-    :worksheet => batch.worksheet()
-    :key => batch.illustrated_key()
-    :text => batch.plain_key()
-  })
+  if options.out is some(folder) {
+    save(batch, folder.path(), plan.file_prefix(seed))
+  } else {
+    io.write_stdout(match options.print else :worksheet {
+      :worksheet => batch.worksheet()
+      :key => batch.illustrated_key()
+      :text => batch.plain_key()
+    })
+  }
+
+  if plan.missed_turns() is some(missed) { io.print_error("chase: {missed.message()}") }
 }
 
 fn read_options() -> Options {

@@ -7,8 +7,8 @@ import ./paper { Line, between }
 fn with_tool(scene: fn()) { scenarios.run(main, autostart: false, scene) }
 
 // Runs the command with this seed and these options, and returns what it saved.
-fn saved(seed: Seed, options: Str, folder: Str = "sheets") -> Printout {
-  saved_as("{seed}", "--seed {seed} {options}", folder)
+fn saved(seed: Seed, options: Str, folder: Str = "sheets", stderr: Str = "") -> Printout {
+  saved_as("{seed}", "--seed {seed} {options}", folder, stderr)
 }
 
 // The same, with a list of puzzles to swap.
@@ -20,9 +20,10 @@ fn swapped(seed: Seed, options: Str, list: Str) -> Printout {
   )
 }
 
-fn saved_as(prefix: Str, options: Str, folder: Str) -> Printout {
+fn saved_as(prefix: Str, options: Str, folder: Str, stderr: Str = "") -> Printout {
   expect run_command("--out {folder} {options}") == CommandResult {
     stdout: "Saved {prefix}-worksheet.svg, {prefix}-key.svg and {prefix}-key.txt.\n",
+    stderr,
   }
 
   printout_named(prefix, folder)
@@ -118,7 +119,14 @@ test "a larger --count only adds puzzles" with scenarios {
   with_tool(() => {
     longest = saved(1, "{options} --count 7").puzzles()
     for count in [1, 4, 6] {
-      expect saved(1, "{options} --count {count}", "first-{count}").puzzles() == longest[..count]
+      stderr = if count == 1 and options.contains("practice") {
+        no_turn("alternate", 2)
+      } else {
+        ""
+      }
+
+      expect saved(1, "{options} --count {count}", "first-{count}", stderr).puzzles()
+        == longest[..count]
     }
   })
 }
@@ -475,16 +483,17 @@ test "the command at the foot fits the page and repeats the sheet, however long 
     with scenarios {
   set_time_limit(120s)
   names = every_name()[1..].join(",")
-  ending = [
-    "",
-    " --practice all",
-    " --practice {names}",
-    " --practice point{",square".repeat(300)}",
+  all_but_first = no_turn(every_name()[2..].join(", "), 12)
+  (ending, stderr) = [
+    ("", ""),
+    (" --practice all", all_but_first),
+    (" --practice {names}", all_but_first),
+    (" --practice point{",square".repeat(300)}", no_turn("square", 2)),
   ][each(0..4)]
   with_tool(() => {
     most = Int.max_value()
     options = "--steps 3-{most} --count 1 --facts {names}{ending}"
-    printout = saved(most, options)
+    printout = saved(most, options, stderr: stderr)
     foot = pages.foot_of(printout.worksheet)
     expect foot == "chase --seed {most} {options}" == pages.foot_of(printout.illustrated_key)
     expect run_command(foot.trim_prefix("chase ")).stdout == printout.worksheet

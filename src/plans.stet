@@ -27,6 +27,27 @@ pub proof fn facts_take_turns(plan: Plan, practice: Practice, at: Size) {
   claim plan.fact_at(at) == (practice.turns.get(at) else plan.fact_at(at - practice.turns.size))
 }
 
+// The facts to practice that a sheet is too short for, and the least count that reaches them all.
+pub data MissedTurns { facts: List<Fact>, count_needed: Int }
+
+pub fn Plan.missed_turns(self) -> MissedTurns? {
+  turns = (try @practice).turns
+  var missed = List<Fact>(), count_needed = 0
+  for at, fact in turns {
+    if at >= @count and turns.find(fact) == at {
+      missed.push(fact)
+      count_needed = at + 1
+    }
+  }
+
+  if missed.is_empty() { none } else { MissedTurns { facts: missed, count_needed } }
+}
+
+pub fn MissedTurns.message(self) -> Text {
+  names = @facts.map(fact => fact.name).join(", ")
+  "this sheet has no turn for {names}. With --count {@count_needed}, every listed fact gets one."
+}
+
 // Returns the command that makes the same sheet again.
 pub fn Plan.recipe(self, seed: Int) -> Text {
   var recipe = "chase --seed {seed} --steps {@steps} --count {@count} --facts {@syllabus}"
