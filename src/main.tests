@@ -434,6 +434,12 @@ test "sheets that once had a given that cancels get full marks, in one folder" w
   })
 }
 
+test "the illustrated key keeps a pair of parallels on one row" with scenarios {
+  with_tool(() => {
+    expect run_command("--seed 21 --print key").stdout.contains("(CE ∥ DF).<")
+  })
+}
+
 test "a line's name doesn't swear" with scenarios {
   with_tool(() => { expect not run_command("--seed 42").stdout.contains("FCK") })
 }
