@@ -147,7 +147,7 @@ fn outer_groups(page: Str) -> List<Text> {
   groups
 }
 
-// A panel has rows of text, and then perhaps a figure below them.
+// A panel has rows of text, none of which ends inside brackets, and then perhaps a figure below them.
 fn read_panel(group: Str) -> Panel {
   var panel = Panel {
     origin: spot(between(group, "translate(", ")").replace(" ", ",")),
@@ -159,6 +159,7 @@ fn read_panel(group: Str) -> Panel {
   for element in writing.lines().filter(element => element.starts_with("<text")) {
     text = between(element, ">", "<")
     baseline = number_in(attribute(element, "y"))
+    expect text.count("(") == text.count(")")
     panel.texts.push(text)
     if text.to_int() is not none {
       number_baseline = baseline

@@ -2,6 +2,7 @@ import random
 import ./facts { Fact, Syllabus }
 import ./marker { Turn }
 import ./pages { Printout }
+import ./paper
 
 fn batch_of(count: Size) -> Batch {
   var rng = random.new(1)
@@ -24,6 +25,22 @@ test "the worksheet has each figure, and only the key has its steps" {
 test "six puzzles fit a page of A4" {
   height = batch_of(6).worksheet().split('\'').get(5)?.to_int() else panic("the SVG has a height")
   expect page_width < height <= page_width * 297 / 210
+}
+
+test "wherever brackets fall, a row keeps them whole, fits its column and loses nothing" {
+  brackets = each("(QW ∥ WZ).", "(180° − 124°) ÷ 2", "(practices quadrilateral in step 10)")
+  font_size = each(13, 15)
+  for count in 0..40 {
+    text = "{"so it is ".repeat(count)}{brackets} and {brackets}"
+    var column = Column {}
+    column.write(text, 24, font_size, ink)
+    rows = column.parts.map(part => paper.between(part.xml(), ">", "<"))
+    expect rows.join(" ") == text
+    for row in rows {
+      expect row.count("(") == row.count(")")
+      expect 24.0 + F64(font_size) * paper.width_in_ems(row) <= 450.0
+    }
+  }
 }
 
 fn printout_of(made: [Puzzle], recipe: Str = "the recipe") -> Printout {
