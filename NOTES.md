@@ -31,6 +31,7 @@ None.
 ## Other rules
 - Figures are to scale.
 - A sheet is one SVG, however long, for now.
+- A row of text on a picture never ends inside brackets. They go to the next row whole.
 - A step finds one angle by one fact. The exception goes between an isosceles triangle's apex and a
   base angle, and needs both `isosceles` and `triangle`. It practices either.
 - Simultaneous equations aren't a shorter way, or a way round a practiced fact.

@@ -185,6 +185,7 @@ keys, and measures the figures. It checks that:
   that the question says is true.
 - The illustrated key says what the plain one does, and each step's number is on that step's arc.
 - Both keys name the practiced fact, and the first step that cites it.
+- Each row of text fits its column, and none ends inside brackets.
 - The whole command at the foot is on the page.
 - When the printed sums are worked with a letter for each given, every letter is still in x.
 - There's no shorter way to x, even by reflex angles, and no way that leaves out a given, even by

@@ -147,7 +147,8 @@ fn outer_groups(page: Str) -> List<Text> {
   groups
 }
 
-// A panel has rows of text, none of which ends inside brackets, and then perhaps a figure below them.
+// A panel has rows of text, none of which ends inside brackets, and then perhaps a figure below
+// them.
 fn read_panel(group: Str) -> Panel {
   var panel = Panel {
     origin: spot(between(group, "translate(", ")").replace(" ", ",")),

@@ -23,10 +23,10 @@ const gray = "#5a6572"
 // Some markup, and how far down the page it reaches.
 type Column { parts: List<Html> = [], height: Int = 0 }
 
-// Adds text, wrapped to the width of a picture.
+// Adds text, wrapped to the width of a picture, and never inside brackets.
 fn Column.write(edit self, text: Str, indent: Int, font_size: Int, color: Str) {
   // Capitals are wider, and there are many of them in a question.
-  rows = wrapping.at_spaces(text, F64(boards.width - indent), word => {
+  rows = wrapping.at_spaces(with_brackets_tied(text), F64(boards.width - indent), word => {
     capitals = word.bytes.count(byte => byte is 'A'..='Z')
     F64(font_size) * (0.52 * F64(word.char_count()) + 0.2 * F64(capitals))
   })
@@ -34,9 +34,22 @@ fn Column.write(edit self, text: Str, indent: Int, font_size: Int, color: Str) {
   for row in rows {
     @height += line_height
     @parts.push(
-      "<text x='{indent}' y='{@height}' font-size='{font_size}' fill='{color}'>{row}</text>\n"
+      "<text x='{indent}' y='{@height}' font-size='{font_size}' fill='{color}'>{row.replace(tie, " ")}</text>\n"
     )
   }
+}
+
+// A no-break space, which stands for a space while text is wrapped.
+const tie = "\u{a0}"
+
+fn with_brackets_tied(text: Str) -> Text {
+  var tied = "", is_inside = false
+  for character in text.chars {
+    if character is '(' | ')' { is_inside = character == '(' }
+    if is_inside and character == ' ' { tied.add(tie) } else { tied.push_char(character) }
+  }
+
+  tied
 }
 
 fn Column.heading(edit self, number: Int, text: Str, color: Str) {

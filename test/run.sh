@@ -39,10 +39,10 @@ expect_unchanged() {
 most=9223372036854775807
 twelve=point,vertical,adjacent,triangle,exterior,isosceles,equilateral,square,quadrilateral
 twelve=$twelve,alternate,corresponding,cointerior
-expect_unchanged '3555216438 424230' --seed 7 --count 40
+expect_unchanged '782196368 424230' --seed 7 --count 40
 expect_unchanged '452982672 91350' --seed 1 --facts square,triangle --steps 2 --count 12
 expect_unchanged '1619741300 189415' --seed $most --steps 10 --count 10 --facts $twelve
-expect_unchanged '2911517136 70727' --seed 21 --steps 2-5 --practice alternate,cointerior
+expect_unchanged '3255642999 70727' --seed 21 --steps 2-5 --practice alternate,cointerior
 expect_unchanged '1143298693 91458' --seed 4 --steps 2 --count 12 --practice square
 
 # A year's puzzles, and then long ones.
