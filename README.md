@@ -53,8 +53,9 @@ numbers. That search takes a few seconds for each number of steps and practiced 
 With every fact and no `--practice`, six puzzles of 2 to 6 steps have none alike, and take well under a
 second. Expect repeats:
 - with few facts. `line,triangle` has only three kinds of key at 2 steps.
-- when six puzzles of 2 steps all practice `square`, `equilateral` or `adjacent`.
-- on a very long sheet. Every fact together gives about 65 kinds at 2 steps, and hundreds at 3.
+- when six puzzles of 2 steps all practice `square` or `equilateral`, and often `vertical` or `adjacent`.
+- on a very long sheet. Every fact together gives about 65 kinds at 2 steps, 350 at 3 and 1,400 at 4.
+  The last few are slow to find, so a sheet of thousands takes minutes.
 
 ## A lesson's sheet
 `--practice` asks for today's facts, and `--steps LOW-HIGH` goes from easy to hard. Either works alone.
@@ -139,6 +140,13 @@ The new sheet has its own code, so print its keys too. With `--out`, the names c
 about 110 swaps, can be printed but not saved. If no fresh puzzle is found, the command gives that
 puzzle's number, makes no sheet and exits with 1.
 
+## Limits
+- A square's sides aren't taken as parallel, and alternate exterior angles aren't a fact, so a pupil who
+  knows those may be quicker than the key. So may one who solves simultaneous equations.
+- With `--swap`, a larger `--count` may change a fresh puzzle.
+- A sheet is one picture, and printing may split a puzzle across two pages.
+- With only facts that make angles equal, such as `alternate,corresponding,vertical`, x equals a given.
+
 ## How sure it is
 The proofs cover the puzzles that the command has made, and don't promise that it finds any. Reading
 your options is only tested. So is the printing, and that each line is drawn at the angle that the
@@ -150,7 +158,7 @@ proofs take it to have.
 - A ramp's steps are the nearest whole numbers to an even rise, with halves rounded down, and never
   fall. That each puzzle takes its own place on the ramp is only tested.
 - No two puzzles have both the same sizes for their givens and the same answer, so none is a copy. Two
-  may still be the same sort of puzzle with other numbers.
+  may still have keys that are alike, as "Repeats" says.
 - A swap leaves every other puzzle and its key's steps exactly as they were, and brings back no puzzle
   that was swapped out. The fresh puzzle keeps all the rules here. That every swap in your list is made,
   in order, so that `2,2` goes on from `2`, is only tested.
