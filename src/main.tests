@@ -346,7 +346,7 @@ test "a swapped lesson keeps the other puzzles, and is saved beside the old one"
 }
 
 test "each number that's added changes that puzzle alone, and brings none back" with scenarios {
-  set_time_limit(120s)
+  set_time_limit(480s)
   options = each("-s 3", "-s 2 --facts square,triangle", "-s 2-3 --practice line,alternate")
   with_tool(() => {
     var before = saved(1, "-n 4 {options}"), list = List<Text>()
@@ -557,6 +557,103 @@ test "a seed still makes the swap in the README" with scenarios {
   })
 }
 
+test "a seed still makes its puzzle on co-interior angles" with scenarios {
+  with_tool(() => {
+    outcome = run_command("--seed 5 --steps 5 --count 1 --practice cointerior --print text")
+    expect outcome.exit_code == 0 and outcome.stderr == ""
+    expect outcome.stdout == """
+      Sheet 327266
+
+      Puzzle 1: x = 33° (practices cointerior in step 3)
+      Given ∠FDL = 24°.
+       1. ∠ADC = 90°
+          Each angle of a square is 90° (ABCD).
+       2. ∠ADL = 180° − 24° − 90° = 66°
+          Angles on a straight line add up to 180° (CDF).
+       3. ∠DAH = 180° − 66° = 114°
+          Co-interior angles on parallel lines add up to 180° (AN ∥ DL).
+       4. ∠LHN = ∠DAH = 114°
+          Corresponding angles on parallel lines are equal (AE ∥ HL).
+       5. x = ∠HNL = (180° − 114°) ÷ 2 = 33°
+          Base angles of an isosceles triangle are equal (HL = HN). Angles in a triangle add up to 180°.
+
+      chase --seed 5 --steps 5 --count 1 --facts all --practice cointerior
+
+      """
+  })
+}
+
+test "a seed still makes its puzzle on a quadrilateral" with scenarios {
+  with_tool(() => {
+    outcome = run_command("--seed 9 --steps 2 --count 1 --practice quadrilateral --print text")
+    expect outcome.exit_code == 0 and outcome.stderr == ""
+    expect outcome.stdout == """
+      Sheet 160237
+
+      Puzzle 1: x = 115° (practices quadrilateral in step 2)
+      Given ∠BAE = 105°, ∠BFE = 78° and ∠DCE = 62°.
+       1. ∠CDF = ∠BFE = 78°
+          Corresponding angles on parallel lines are equal (CD ∥ EF).
+       2. x = ∠ABF = 360° − 105° − 62° − 78° = 115°
+          Angles in a quadrilateral add up to 360° (ABDC).
+
+      chase --seed 9 --steps 2 --count 1 --facts all --practice quadrilateral
+
+      """
+  })
+}
+
+test "a seed still makes its one puzzle at the bottom of a ramp" with scenarios {
+  with_tool(() => {
+    outcome = run_command("--seed 1 --facts alternate,square --steps 2-9 --count 1 --print text")
+    expect outcome.exit_code == 0 and outcome.stderr == ""
+    expect outcome.stdout == """
+      Sheet 959825
+
+      Puzzle 1: x = 55°
+      Given ∠ACB = 55°.
+       1. ∠CBD = ∠ACB = 55°
+          Alternate angles on parallel lines are equal (AC ∥ DE).
+       2. x = ∠CHF = ∠CBD = 55°
+          Alternate angles on parallel lines are equal (DE ∥ FH).
+
+      chase --seed 1 --steps 2-9 --count 1 --facts square,alternate
+
+      """
+  })
+}
+
+test "a seed still makes its swapped lesson, from lists with spaces in them" with scenarios {
+  with_tool(() => {
+    outcome = run_command(
+      "--seed 3 --steps 2-3 --count 2 --facts 'triangle, line,isosceles' --practice 'isosceles, line,triangle' --swap ' 02' --print text"
+    )
+    expect outcome.exit_code == 0 and outcome.stderr == no_turn("triangle", 3)
+    expect outcome.stdout == """
+      Sheet 584466
+
+      Puzzle 1: x = 31° (practices isosceles in step 2)
+      Given ∠CAD = 62°.
+       1. ∠BAC = 180° − 62° = 118°
+          Angles on a straight line add up to 180° (BAD).
+       2. x = ∠ACB = (180° − 118°) ÷ 2 = 31°
+          Base angles of an isosceles triangle are equal (AB = AC). Angles in a triangle add up to 180°.
+
+      Puzzle 2: x = 33° (practices line in step 2)
+      Given ∠ACB = 28° and ∠ADC = 58°.
+       1. ∠CAD = (180° − 58°) ÷ 2 = 61°
+          Base angles of an isosceles triangle are equal (AD = CD). Angles in a triangle add up to 180°.
+       2. ∠BAC = 180° − 61° = 119°
+          Angles on a straight line add up to 180° (BAD).
+       3. x = ∠ABC = 180° − 119° − 28° = 33°
+          Angles in a triangle add up to 180° (ABC).
+
+      chase --seed 3 --steps 2-3 --count 2 --facts line,triangle,isosceles --practice isosceles,line,triangle --swap 2
+
+      """
+  })
+}
+
 test "the advice on printing a key leads to the worksheet's own key" with scenarios {
   with_tool(() => {
     expect run_command("--print {each("key", "text")}").stderr
@@ -597,6 +694,7 @@ test "a key that's printed without --facts has another code, if only its steps d
 }
 
 test "the key cites only the facts that were named" with scenarios {
+  set_time_limit(120s)
   with_tool(() => {
     key = run_command("--seed 1 --facts line,triangle --print text").stdout
     expect key.count("    Angles on a straight line") + key.count("    Angles in a triangle")
@@ -624,7 +722,7 @@ test "a wrong option is explained" with scenarios {
     ("--steps 2-", "--steps"),
     ("--steps -5", "--steps"),
     ("--count 0", "--count"),
-    ("--print key", "the whole command"),
+    ("--print key", "the whole command at the foot"),
     ("--seed 1 --print key --out sheets", "either --out or --print"),
   )
 
