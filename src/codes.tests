@@ -19,7 +19,7 @@ const outside = Angle { vertex: 1, from: 0, to: 110 }
 // Returns a puzzle of two steps on the marked flag.
 fn puzzle(given: Angle, target: Angle, syllabus: Syllabus = Syllabus.everything()) -> Puzzle {
   figure = samples.marked_flag()
-  chains = Solver(survey.relations_in(figure), syllabus).chains([given], 2)
+  chains = Solver(survey.relations_for_key(figure), syllabus).chains([given], 2)
   Puzzle {
     drawing: drawings.draw(figure) else panic("the flag fits"),
     chain: chains.first_where(chain => chain.target() == target) else panic("it takes two steps"),
@@ -71,7 +71,7 @@ test "the same puzzle has the same code, however it was drawn and whatever it pr
 fn other_keys(key: Chain, figure: Figure) -> List<Chain> {
   var keys = List<Chain>()
   for fact in Fact.all {
-    solver = Solver(survey.relations_in(figure), key.syllabus.without(fact))
+    solver = Solver(survey.relations_for_key(figure), key.syllabus.without(fact))
     if not key.givens.all(given => solver.angles.has(given)) { continue }
     keys += solver.chains(key.givens, key.steps.size)
       .filter(other => other.target() == key.target())

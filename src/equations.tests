@@ -11,7 +11,7 @@ const outside = Angle { vertex: 1, from: 0, to: 110 }
 
 fn flag_relations(names: Str) -> List<Relation> {
   syllabus = Syllabus.read(names)
-  survey.relations_in(samples.marked_flag()).filter(sum => sum.reason.is_permitted(syllabus))
+  survey.relations_for_key(samples.marked_flag()).filter(sum => sum.reason.is_permitted(syllabus))
 }
 
 // Each of the equations has two unknown angles.
@@ -31,7 +31,7 @@ test "on any figure, shifts keep every relation true, and move nothing that step
   seed: Int,
 ) {
   var rng = random.new(seed)
-  sums = survey.all_relations_in(samples.overgrown(seed, Syllabus.everything()))
+  sums = survey.relations_for_pupil(samples.overgrown(seed, Syllabus.everything()))
   pupil = Solver(sums, Syllabus.everything())
   fixed = rng.sample(pupil.angles, 2)
   for target in rng.sample(pupil.angles, 5) {

@@ -6,7 +6,8 @@ import ./survey
 
 // Labels the first chain of this many steps from one given.
 fn labeled(figure: Figure, given: Angle, step_count: Int) -> List<Label> {
-  chains = Solver(survey.relations_in(figure), Syllabus.everything()).chains([given], step_count)
+  chains =
+    Solver(survey.relations_for_key(figure), Syllabus.everything()).chains([given], step_count)
   arrange(drawings.draw(figure) else panic("it fits"), chains[0])
 }
 

@@ -37,7 +37,7 @@ spec fn is_plain(angle: Angle, figure: Figure) -> Bool {
 
 // With any one given left out, all the permitted equations in the figure leave x open.
 pub spec fn needs_every_given(puzzle: Puzzle) -> Bool {
-  relations = survey.all_relations_in(puzzle.drawing.figure)
+  relations = survey.relations_for_pupil(puzzle.drawing.figure)
   every given in puzzle.chain.givens { chains.matters(given, puzzle.chain, relations) }
 }
 
@@ -184,7 +184,7 @@ fn Search.try_new_figure(edit self, edit rng: Rng, first_shape: growth.Piece? = 
 
 fn Search.try_givens(edit self, drawing: Drawing, edit rng: Rng) {
   figure = drawing.figure
-  solver = Solver(survey.relations_in(figure), @syllabus)
+  solver = Solver(survey.relations_for_key(figure), @syllabus)
   markable = solver.angles.filter(angle => can_be_marked(angle, figure))
   for _ in 0..draws_of_givens {
     givens = choose_givens(solver, markable, @count_of_givens(edit rng), edit rng)
@@ -215,7 +215,7 @@ fn Search.consider(edit self, chain: Chain, drawing: Drawing) {
   if @taken.likenesses.has(likeness_of(chain)) { return }
   placed = labels.arrange(drawing, chain) catch labels.Crowded {} { return }
   if @practiced is some(fact) and has_way_round(fact, chain, figure) { return }
-  relations = survey.all_relations_in(figure)
+  relations = survey.relations_for_pupil(figure)
   if not chain.givens.all(given => chain.depends_on(given, relations)) { return }
   if Solver(relations, chain.syllabus).has_shortcut(chain) { return }
   @best = Puzzle { drawing, chain, labels: placed, practiced: @practiced }
@@ -223,7 +223,7 @@ fn Search.consider(edit self, chain: Chain, drawing: Drawing) {
 
 // Whether a pupil could find x in as few steps without this fact, even by reflex angles.
 fn has_way_round(fact: Fact, chain: Chain, figure: Figure) -> Bool {
-  pupil = Solver(survey.all_relations_in(figure), chain.syllabus.without(fact))
+  pupil = Solver(survey.relations_for_pupil(figure), chain.syllabus.without(fact))
   pupil.has_way_within(chain.steps.size, chain)
 }
 

@@ -6,7 +6,7 @@ test "a puzzle has a few givens, none of them spare, and no shortcut" (
 ) {
   var rng = random.new(seed)
   puzzle = make(Syllabus.everything(), step_count, edit rng) else panic("every seed has a puzzle")
-  solver = Solver(survey.relations_in(puzzle.drawing.figure), Syllabus.everything())
+  solver = Solver(survey.relations_for_key(puzzle.drawing.figure), Syllabus.everything())
   givens = puzzle.chain.givens
   expect 1 <= givens.size <= 5
   expect puzzle.chain.steps.size == step_count and not solver.has_shortcut(puzzle.chain)

@@ -105,6 +105,15 @@ test "a puzzle needs its fact when the class has only a few" {
   _ = marked(each(0..3), syllabus, 3, each(syllabus.facts))
 }
 
+// This stream's best puzzle has a way round its fact that no key could cite. So it would be set, if
+// the search for one went by the key's relations and not the pupil's.
+test "a way round the practiced fact counts, even by a straight or a reflex angle" {
+  var rng = random.stream(5, 0)
+  puzzle = puzzles.make(Syllabus.everything(), 5, edit rng, :cointerior) else panic("there is one")
+  turn = Turn { step_count: 5, practiced: "cointerior" }
+  marker.mark_turns(printout_of([puzzle]), Fact.all.map(fact => "{fact.name}"), [turn])
+}
+
 // With so few facts, a reflex angle is often the quick way past a point.
 test "a class that knows the angles around a point finds no shorter way" {
   (names, step_count) =

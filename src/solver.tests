@@ -7,7 +7,7 @@ const apex = Angle { vertex: 2, from: 250, to: 290 }
 const beside_apex = Angle { vertex: 2, from: 290, to: 0 }
 
 fn flag_solver(syllabus: Syllabus) -> Solver {
-  Solver(survey.relations_in(samples.marked_flag()), syllabus)
+  Solver(survey.relations_for_key(samples.marked_flag()), syllabus)
 }
 
 test "the flag's apex leads to the angle beside it in two steps" {
@@ -81,7 +81,7 @@ test "the search for shortcuts agrees with a slow model" {
   for seed in 0..600 {
     var rng = random.new(seed)
     figure = samples.overgrown(seed, Syllabus.everything())
-    solver = Solver(survey.relations_in(figure), Syllabus.everything())
+    solver = Solver(survey.relations_for_key(figure), Syllabus.everything())
     step_count = 3 + seed % 3
     for chain in solver.chains(rng.sample(solver.angles, 3), step_count) {
       is_nearer = angles_within(step_count - 1, solver, chain.givens).has(chain.target())
@@ -136,7 +136,7 @@ test "the search for shortcuts agrees with working backward, on long chains" {
   for seed in 0..600 {
     var rng = random.new(seed)
     figure = samples.overgrown(seed, Syllabus.everything())
-    solver = Solver(survey.relations_in(figure), Syllabus.everything())
+    solver = Solver(survey.relations_for_key(figure), Syllabus.everything())
     for chain in solver.chains(rng.sample(solver.angles, 4), 6 + seed % 4) {
       is_nearer = solver.has_shortcut_backward(chain)
       expect solver.has_shortcut(chain) == is_nearer

@@ -6,10 +6,11 @@ import ./relations { Reason, Relation, Total }
 
 // Returns the relations that a key may cite. Three letters can't name a straight or a reflex angle
 // clearly, so these have none.
-pub fn relations_in(figure: Figure) -> List<Relation> { relations_below(180, figure) }
+pub fn relations_for_key(figure: Figure) -> List<Relation> { relations_below(180, figure) }
 
-// Returns the relations that a pupil could use.
-pub fn all_relations_in(figure: Figure) -> List<Relation> { relations_below(360, figure) }
+// Returns the relations that a pupil could use, straight and reflex angles included. Any search for
+// a shortcut, a way round a fact or a spare given has to go by these.
+pub fn relations_for_pupil(figure: Figure) -> List<Relation> { relations_below(360, figure) }
 
 fn relations_below(degrees: Int, figure: Figure) -> List<Relation> {
   lines = figure.lines()

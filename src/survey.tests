@@ -10,12 +10,12 @@ import ./samples
 import ./textbook { Link }
 
 fn facts_in(figure: Figure) -> List<Fact> {
-  cited = relations_in(figure).flat_map(relation => relation.reason.facts())
+  cited = relations_for_key(figure).flat_map(relation => relation.reason.facts())
   Fact.all.filter(fact => cited.has(fact))
 }
 
 test "every relation is true of the angles that are drawn" (seed: Int) {
-  for relation in all_relations_in(samples.overgrown(seed, Syllabus.everything())) {
+  for relation in relations_for_pupil(samples.overgrown(seed, Syllabus.everything())) {
     total = match relation.total {
       :degrees(degrees) => degrees
       :angle(whole) => whole.degrees()
@@ -27,7 +27,7 @@ test "every relation is true of the angles that are drawn" (seed: Int) {
 
 test "a key may cite just the relations that have no straight or reflex angle" (seed: Int) {
   figure = samples.overgrown(seed, Syllabus.everything())
-  expect relations_in(figure) == all_relations_in(figure)
+  expect relations_for_key(figure) == relations_for_pupil(figure)
     .filter(relation => { relation.angles().all(angle => 0 < angle.degrees() < 180) })
 }
 
@@ -38,7 +38,7 @@ test "equal sides and parallel lines count only when they're marked" {
 }
 
 test "each shape of the house is found once" {
-  reasons = relations_in(samples.house()).map(relation => relation.reason)
+  reasons = relations_for_key(samples.house()).map(relation => relation.reason)
   expect reasons.filter(reason => reason is :triangle(_) | :quadrilateral(_))
     == [:quadrilateral([0, 1, 2, 3]), :triangle([2, 4, 3])]
   expect reasons.count(reason => reason is :square(_)) == 4
@@ -72,7 +72,7 @@ test "the survey finds just the relations that show on paper" {
 
     // On paper, y runs downward and so headings run clockwise.
     spots = figure.positions.map(at => printed.point_nearest(vec2(at.x, F64(boards.height) - at.y)))
-    surveyed = descriptions(all_relations_in(figure).map(relation => Link {
+    surveyed = descriptions(relations_for_pupil(figure).map(relation => Link {
       facts: relation.reason.facts().map(fact => "{fact.name}"),
       corners: relation.angles().map(angle => {
         sweep(spots[angle.vertex], (360 - angle.to) % 360, (360 - angle.from) % 360)

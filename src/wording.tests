@@ -14,7 +14,7 @@ expect comparison((6, 1), "=", (6, 0)) == "AH = BH"
 
 test "the key gives the working and a reason for each step" {
   flag = samples.marked_flag()
-  solver = Solver(survey.relations_in(flag), Syllabus {
+  solver = Solver(survey.relations_for_key(flag), Syllabus {
     facts: [:line, :triangle, :isosceles, :cointerior],
   })
 
