@@ -27,7 +27,7 @@ pub type Draft {
   claim every gone in @swapped_out { is_taken(gone, @taken) }
 
 spec fn is_taken(puzzle: Puzzle, taken: Taken) -> Bool {
-  puzzle.chain.steps.size > 0 and taken.likenesses.has(puzzle.likeness())
+  puzzle.chain.steps.size > 0 and taken.numbers.has(puzzle.numbers())
 }
 
 // The puzzle is fit to set, and is what the plan asks for at this position.
@@ -76,7 +76,7 @@ pub fn Draft.new(plan: Plan, seed: Int) -> Draft {
       taken,
     ) else fail NoPuzzle { plan, made: made.size }
     prove every earlier in made { not puzzles.have_same_numbers(earlier, puzzle) } by {
-      puzzles.copies_are_alike(earlier, puzzle)
+      puzzles.copies_have_equal_numbers(earlier, puzzle)
     }
 
     prove suits(puzzle, plan, number)
@@ -112,7 +112,7 @@ pub fn Draft.swap(edit self, number: Int) {
   ) else fail NoFreshPuzzle { number }
 
   prove every gone in @swapped_out { not puzzles.have_same_numbers(gone, fresh) } by {
-    puzzles.copies_are_alike(gone, fresh)
+    puzzles.copies_have_equal_numbers(gone, fresh)
   }
 
   prove every other in @puzzles {

@@ -24,10 +24,10 @@ test "a swap changes one puzzle, and keeps its steps and its fact" {
 test "no puzzle comes back, in any place, even when the facts favor one" {
   set_time_limit(120s)
   var draft = Draft(plan_of("square,triangle", "2", 3), each(1, 2, 3))
-  var seen = draft.puzzles.map(puzzle => puzzle.likeness())
+  var seen = draft.puzzles.map(puzzle => puzzle.numbers())
   for number in [1, 1, 3, 1, 2, 2, 1, 3, 1, 1] {
     draft.swap(number)
-    fresh = draft.puzzles[number - 1].likeness()
+    fresh = draft.puzzles[number - 1].numbers()
     expect not seen.has(fresh)
     seen.push(fresh)
   }

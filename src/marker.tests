@@ -18,7 +18,7 @@ pub fn mark(printout: Printout, request: Request) -> ignorable List<Text> {
 // What one puzzle should be like.
 pub data Turn { step_count: Int, practiced: Text? = none }
 
-// Marks a sheet whose puzzles aren't all asked to be alike.
+// Marks a sheet whose puzzles aren't all asked to be the same.
 pub fn mark_turns(printout: Printout, facts: [Text], turns: [Turn]) -> ignorable List<Text> {
   puzzles = printout.puzzles()
   expect puzzles.size == turns.size

@@ -62,27 +62,27 @@ pub spec fn have_same_numbers(one: Puzzle, other: Puzzle) -> Bool {
     )
 }
 
-// The sizes of a puzzle's givens, in order, and its answer. Two puzzles with the same likeness
-// count as one. The figure is left out, since a spare line would make a copy seem new.
-pub data Likeness { givens: List<Int>, answer: Int }
+// The sizes of a puzzle's givens, in order, and its answer. Two puzzles with the same numbers are
+// copies. The figure is left out, since a spare line would make a copy seem new.
+pub data Numbers { givens: List<Int>, answer: Int }
 
-pub fn Puzzle.likeness(self) -> Likeness { likeness_of(@chain) }
+pub fn Puzzle.numbers(self) -> Numbers { numbers_of(@chain) }
 
-fn likeness_of(chain: Chain) -> Likeness {
-  Likeness {
+fn numbers_of(chain: Chain) -> Numbers {
+  Numbers {
     givens: chain.givens.map(given => given.degrees()).sorted(),
     answer: chain.target().degrees(),
   }
 }
 
-pub proof fn copies_are_alike(one: Puzzle, other: Puzzle) {
+pub proof fn copies_have_equal_numbers(one: Puzzle, other: Puzzle) {
   require one.chain.steps.size > 0 and other.chain.steps.size > 0
-  claim if have_same_numbers(one, other) { one.likeness() == other.likeness() }
+  claim if have_same_numbers(one, other) { one.numbers() == other.numbers() }
 }
 
 // What a sheet's puzzles have used up so far.
 pub type Taken {
-  pub readonly likenesses: Set<Likeness> = Set(),
+  pub readonly numbers: Set<Numbers> = Set(),
 
   // How many of the sheet's keys have each tally.
   tallies: Map<Tally, Int> = Map(),
@@ -94,23 +94,26 @@ pub type Taken {
 pub fn Taken.new() -> Taken { Taken {} }
 
 pub fn Taken.add(edit self, puzzle: Puzzle) {
-  @likenesses.add(puzzle.likeness())
-  if @repeats(puzzle.chain) > 0 { @exhausted.add((puzzle.practiced, puzzle.chain.steps.size)) }
+  @numbers.add(puzzle.numbers())
+  if @count_keys_like(puzzle.chain) > 0 {
+    @exhausted.add((puzzle.practiced, puzzle.chain.steps.size))
+  }
+
   @tallies.increment(puzzle.chain.tally())
 }
 
-// A puzzle that leaves the sheet gives up its tally. Its likeness stays taken, so it can't come
+// A puzzle that leaves the sheet gives up its tally. Its numbers stay taken, so it can't come
 // back.
 pub fn Taken.free_tally(edit self, puzzle: Puzzle) {
-  @tallies[puzzle.chain.tally()] = @repeats(puzzle.chain) - 1
+  @tallies[puzzle.chain.tally()] = @count_keys_like(puzzle.chain) - 1
 
   // There's now a new tally to find, so a long search is worth it again.
-  if @repeats(puzzle.chain) == 0 { @exhausted = Set() }
+  if @count_keys_like(puzzle.chain) == 0 { @exhausted = Set() }
 }
 
-fn Taken.repeats(self, chain: Chain) -> Int { @tallies.get(chain.tally()) else 0 }
+fn Taken.count_keys_like(self, chain: Chain) -> Int { @tallies.get(chain.tally()) else 0 }
 
-// Comparing more figures leaves fewer idle lines, but makes the puzzles more alike.
+// Comparing more figures leaves fewer idle lines, but makes the puzzles less varied.
 const figures_to_compare = 30
 const figures_before_giving_up = 10_000
 const max_pieces = 8
@@ -129,7 +132,7 @@ pub fn make(
   claim if result is some(puzzle) { is_fair(puzzle) }
   claim if result is some(puzzle) { needs_every_given(puzzle) }
   claim if result is some(puzzle) { is_readable(puzzle) }
-  claim if result is some(puzzle) { not taken.likenesses.has(puzzle.likeness()) }
+  claim if result is some(puzzle) { not taken.numbers.has(puzzle.numbers()) }
 
   var search = Search { syllabus, step_count, practiced, taken }
   for tried in 0..figures_before_giving_up {
@@ -157,18 +160,18 @@ type Search {
   claim if @best is some(puzzle) { is_fair(puzzle) }
   claim if @best is some(puzzle) { needs_every_given(puzzle) }
   claim if @best is some(puzzle) { is_readable(puzzle) }
-  claim if @best is some(puzzle) { not @taken.likenesses.has(puzzle.likeness()) }
+  claim if @best is some(puzzle) { not @taken.numbers.has(puzzle.numbers()) }
 
 // A key that's like another is only taken once the search has run to its end. After that, later
 // puzzles of the same kind don't wait for a new tally.
 fn Search.can_settle(self) -> Bool {
   best = @best else return false
-  @taken.repeats(best.chain) == 0 or @taken.exhausted.has((@practiced, @step_count))
+  @taken.count_keys_like(best.chain) == 0 or @taken.exhausted.has((@practiced, @step_count))
 }
 
 // A tally that the sheet has used less counts for more than any merit.
 fn Search.rank(self, chain: Chain, figure: Figure) -> (Int, Int) {
-  (-@taken.repeats(chain), merit(chain, figure))
+  (-@taken.count_keys_like(chain), merit(chain, figure))
 }
 
 // Looks for a puzzle after each piece that's added.
@@ -212,7 +215,7 @@ fn Search.consider(edit self, chain: Chain, drawing: Drawing) {
     return
   }
 
-  if @taken.likenesses.has(likeness_of(chain)) { return }
+  if @taken.numbers.has(numbers_of(chain)) { return }
   placed = labels.arrange(drawing, chain) catch labels.Crowded {} { return }
   if @practiced is some(fact) and has_way_round(fact, chain, figure) { return }
   relations = survey.relations_for_pupil(figure)

@@ -21,20 +21,20 @@ test "a puzzle has a few givens, none of them spare, and no shortcut" (
 test "a puzzle that a concave quadrilateral solves in four steps isn't set for seven" {
   var rng = random.stream(23, 2)
   puzzle = make(Syllabus.everything(), 7, edit rng) else panic("every seed has a puzzle")
-  expect puzzle.likeness() != Likeness { givens: [51, 99, 163], answer: 31 }
+  expect puzzle.numbers() != Numbers { givens: [51, 99, 163], answer: 31 }
 }
 
 test "a puzzle isn't set if a given cancels in its key" {
   (seed, number, step_count, names, once_set) = each(
-    (33, 4, 6, "all", Likeness { givens: [93], answer: 120 }),
-    (0, 0, 3, "triangle,exterior,equilateral,square", Likeness { givens: [32], answer: 60 }),
-    (582091024, 4, 6, "all", Likeness { givens: [22, 53], answer: 38 }),
+    (33, 4, 6, "all", Numbers { givens: [93], answer: 120 }),
+    (0, 0, 3, "triangle,exterior,equilateral,square", Numbers { givens: [32], answer: 60 }),
+    (582091024, 4, 6, "all", Numbers { givens: [22, 53], answer: 38 }),
   )
 
   var rng = random.stream(seed, number)
   syllabus = Syllabus.read(names)
   puzzle = make(syllabus, step_count, edit rng) else panic("these facts have a puzzle")
-  expect puzzle.likeness() != once_set
+  expect puzzle.numbers() != once_set
 }
 
 // The key has x = 360° − 30° − 111° − 30° − 150°, where nothing cancels.
@@ -42,7 +42,7 @@ test "a puzzle isn't set if a longer way than its key does without a given" {
   var rng = random.stream(2, 0)
   syllabus = Syllabus { facts: [:point, :vertical, :alternate, :corresponding] }
   puzzle = make(syllabus, 3, edit rng) else panic("these facts have a puzzle")
-  expect puzzle.likeness() != Likeness { givens: [30, 111, 150], answer: 39 }
+  expect puzzle.numbers() != Numbers { givens: [30, 111, 150], answer: 39 }
 }
 
 // In the first, x is half of a square's corner, which is an exterior angle of an isosceles
@@ -53,19 +53,19 @@ test "a puzzle isn't set if simultaneous equations do without a given" {
       354671621,
       4,
       "point,adjacent,triangle,exterior,isosceles,square,cointerior",
-      Likeness { givens: [135], answer: 45 },
+      Numbers { givens: [135], answer: 45 },
     ),
     (
       68,
       3,
       "alternate,isosceles,quadrilateral,corresponding",
-      Likeness { givens: [77, 88, 92], answer: 103 },
+      Numbers { givens: [77, 88, 92], answer: 103 },
     ),
   )
 
   var rng = random.stream(seed, 0)
   puzzle = make(Syllabus.read(names), step_count, edit rng) else panic("these facts have a puzzle")
-  expect puzzle.likeness() != once_set
+  expect puzzle.numbers() != once_set
 }
 
 test "facts that lead nowhere make no puzzle" {
