@@ -1,7 +1,8 @@
 // The puzzles of a sheet, as they're chosen to suit its plan and then swapped.
 import random { Rng }
+import ./histories { History }
 import ./plans { Plan }
-import ./puzzles { Puzzle, Taken }
+import ./puzzles { Puzzle }
 
 pub type Draft {
   pub readonly plan: Plan,
@@ -10,7 +11,7 @@ pub type Draft {
 
   // Each place has its own stream, which a swap takes up where the last search there left off.
   streams: List<Rng>,
-  taken: Taken,
+  history: History,
 }
   claim @puzzles.size == @plan.count
   claim every at, puzzle in @puzzles { suits(puzzle, @plan, at) }
@@ -23,11 +24,11 @@ pub type Draft {
     every puzzle in @puzzles { not puzzles.have_same_numbers(gone, puzzle) }
   }
   claim @streams.size == @plan.count
-  claim every puzzle in @puzzles { is_taken(puzzle, @taken) }
-  claim every gone in @swapped_out { is_taken(gone, @taken) }
+  claim every puzzle in @puzzles { is_remembered(puzzle, @history) }
+  claim every gone in @swapped_out { is_remembered(gone, @history) }
 
-spec fn is_taken(puzzle: Puzzle, taken: Taken) -> Bool {
-  puzzle.chain.steps.size > 0 and taken.numbers.has(puzzle.numbers())
+spec fn is_remembered(puzzle: Puzzle, history: History) -> Bool {
+  puzzle.chain.steps.size > 0 and history.numbers.has(puzzle.numbers())
 }
 
 // The puzzle is fit to set, and is what the plan asks for at this position.
@@ -61,10 +62,10 @@ pub fn NoPuzzle.message(self) -> LogLine {
 pub fn Draft.new(plan: Plan, seed: Int) -> Draft {
   claim if succeeds { result.plan == plan }
 
-  var made = List<Puzzle>(), streams = List<Rng>(), taken = Taken()
+  var made = List<Puzzle>(), streams = List<Rng>(), history = History()
   for number in 0..plan.count {
     invariant made.size == number == streams.size
-    invariant every earlier in made { is_taken(earlier, taken) }
+    invariant every earlier in made { is_remembered(earlier, history) }
     invariant every at, earlier in made { suits(earlier, plan, at) }
 
     var rng = random.stream(seed, number)
@@ -73,19 +74,19 @@ pub fn Draft.new(plan: Plan, seed: Int) -> Draft {
       plan.steps_at(number),
       edit rng,
       plan.fact_at(number),
-      taken,
+      history,
     ) else fail NoPuzzle { plan, made: made.size }
     prove every earlier in made { not puzzles.have_same_numbers(earlier, puzzle) } by {
       puzzles.copies_have_equal_numbers(earlier, puzzle)
     }
 
     prove suits(puzzle, plan, number)
-    taken.add(puzzle)
+    history.add(puzzle)
     made.push(puzzle)
     streams.push(rng)
   }
 
-  Draft { plan, puzzles: made, streams, taken }
+  Draft { plan, puzzles: made, streams, history }
 }
 
 // The search found nothing to put in place of the puzzle with this number.
@@ -102,13 +103,13 @@ pub fn Draft.swap(edit self, number: Int) {
   }
 
   at = number - 1
-  @taken.free_tally(@puzzles[at])
+  @history.swap_out(@puzzles[at])
   fresh = puzzles.make(
     @plan.syllabus,
     @plan.steps_at(at),
     edit @streams[at],
     @plan.fact_at(at),
-    @taken,
+    @history,
   ) else fail NoFreshPuzzle { number }
 
   prove every gone in @swapped_out { not puzzles.have_same_numbers(gone, fresh) } by {
@@ -120,6 +121,6 @@ pub fn Draft.swap(edit self, number: Int) {
   }
 
   @swapped_out = proof_only(@swapped_out + [@puzzles[at]])
-  @taken.add(fresh)
+  @history.add(fresh)
   @puzzles[at] = fresh
 }

@@ -2,11 +2,12 @@
 // readable.
 import random { Rng }
 import ./angles { Angle }
-import ./chains { Chain, Tally }
+import ./chains { Chain }
 import ./drawings { Drawing }
 import ./facts { Fact, Syllabus }
 import ./figures { Edge, Figure }
 import ./growth
+import ./histories { History }
 import ./labels { Label }
 import ./solver { Solver }
 import ./survey
@@ -80,39 +81,6 @@ pub proof fn copies_have_equal_numbers(one: Puzzle, other: Puzzle) {
   claim if have_same_numbers(one, other) { one.numbers() == other.numbers() }
 }
 
-// What a sheet's puzzles have used up so far.
-pub type Taken {
-  pub readonly numbers: Set<Numbers> = Set(),
-
-  // How many of the sheet's keys have each tally.
-  tallies: Map<Tally, Int> = Map(),
-
-  // Each practiced fact, or none, and length for which a long search found no new tally.
-  exhausted: Set<(Fact?, Int)> = Set(),
-}
-
-pub fn Taken.new() -> Taken { Taken {} }
-
-pub fn Taken.add(edit self, puzzle: Puzzle) {
-  @numbers.add(puzzle.numbers())
-  if @count_keys_like(puzzle.chain) > 0 {
-    @exhausted.add((puzzle.practiced, puzzle.chain.steps.size))
-  }
-
-  @tallies.increment(puzzle.chain.tally())
-}
-
-// A puzzle that leaves the sheet gives up its tally. Its numbers stay taken, so it can't come
-// back.
-pub fn Taken.free_tally(edit self, puzzle: Puzzle) {
-  @tallies[puzzle.chain.tally()] = @count_keys_like(puzzle.chain) - 1
-
-  // There's now a new tally to find, so a long search is worth it again.
-  if @count_keys_like(puzzle.chain) == 0 { @exhausted = Set() }
-}
-
-fn Taken.count_keys_like(self, chain: Chain) -> Int { @tallies.get(chain.tally()) else 0 }
-
 // Comparing more figures leaves fewer idle lines, but makes the puzzles less varied.
 const figures_to_compare = 30
 const figures_before_giving_up = 10_000
@@ -125,16 +93,16 @@ pub fn make(
   step_count: StepCount,
   edit rng: Rng,
   practiced: Fact? = none,
-  taken: Taken = Taken(),
+  history: History = History(),
 ) -> Puzzle? {
   claim if result is some(puzzle) { is_as_asked(puzzle, syllabus, step_count) }
   claim if result is some(puzzle) { puzzle.practiced == practiced and needs_its_fact(puzzle) }
   claim if result is some(puzzle) { is_fair(puzzle) }
   claim if result is some(puzzle) { needs_every_given(puzzle) }
   claim if result is some(puzzle) { is_readable(puzzle) }
-  claim if result is some(puzzle) { not taken.numbers.has(puzzle.numbers()) }
+  claim if result is some(puzzle) { not history.numbers.has(puzzle.numbers()) }
 
-  var search = Search { syllabus, step_count, practiced, taken }
+  var search = Search { syllabus, step_count, practiced, history }
   for tried in 0..figures_before_giving_up {
     if tried >= figures_to_compare and search.can_settle() { break }
     search.try_new_figure(edit rng)
@@ -150,7 +118,7 @@ type Search {
   syllabus: Syllabus,
   step_count: StepCount,
   practiced: Fact?,
-  taken: read Taken,
+  history: read History,
   best: Puzzle? = none,
 }
   claim if @best is some(puzzle) {
@@ -160,18 +128,15 @@ type Search {
   claim if @best is some(puzzle) { is_fair(puzzle) }
   claim if @best is some(puzzle) { needs_every_given(puzzle) }
   claim if @best is some(puzzle) { is_readable(puzzle) }
-  claim if @best is some(puzzle) { not @taken.numbers.has(puzzle.numbers()) }
+  claim if @best is some(puzzle) { not @history.numbers.has(puzzle.numbers()) }
 
-// A key that's like another is only taken once the search has run to its end. After that, later
-// puzzles of the same kind don't wait for a new tally.
 fn Search.can_settle(self) -> Bool {
-  best = @best else return false
-  @taken.count_keys_like(best.chain) == 0 or @taken.exhausted.has((@practiced, @step_count))
+  @best is some(best) and not @history.calls_for_long_search(best)
 }
 
 // A tally that the sheet has used less counts for more than any merit.
 fn Search.rank(self, chain: Chain, figure: Figure) -> (Int, Int) {
-  (-@taken.count_keys_like(chain), merit(chain, figure))
+  (-@history.count_keys_like(chain), merit(chain, figure))
 }
 
 // Looks for a puzzle after each piece that's added.
@@ -215,7 +180,7 @@ fn Search.consider(edit self, chain: Chain, drawing: Drawing) {
     return
   }
 
-  if @taken.numbers.has(numbers_of(chain)) { return }
+  if @history.numbers.has(numbers_of(chain)) { return }
   placed = labels.arrange(drawing, chain) catch labels.Crowded {} { return }
   if @practiced is some(fact) and has_way_round(fact, chain, figure) { return }
   relations = survey.relations_for_pupil(figure)
