@@ -4,9 +4,9 @@ import ./chains { Chain, Step }
 import ./drawings
 import ./facts { Fact, Syllabus }
 import ./figures { Figure }
-import ./puzzles
 import ./relations { Relation }
 import ./samples
+import ./search
 import ./solver { Solver }
 import ./survey
 
@@ -90,7 +90,8 @@ test "two keys to one puzzle have the same code just if they have the same steps
   var verdicts = Set<Bool>()
   for seed in 0..60 {
     var rng = random.new(seed)
-    made = puzzles.make(Syllabus.everything(), 2 + seed % 5, edit rng) else panic("there is one")
+    made =
+      search.find_puzzle(Syllabus.everything(), 2 + seed % 5, edit rng) else panic("there is one")
     for chain in other_keys(made.chain, made.drawing.figure) {
       has_same_steps = chain.steps == made.chain.steps
       expect (code_of([Puzzle { ..made, chain }]) == code_of([made])) == has_same_steps

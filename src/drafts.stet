@@ -3,6 +3,7 @@ import random { Rng }
 import ./histories { History }
 import ./plans { Plan }
 import ./puzzles { Puzzle }
+import ./search
 
 pub type Draft {
   pub readonly plan: Plan,
@@ -69,7 +70,7 @@ pub fn Draft.new(plan: Plan, seed: Int) -> Draft {
     invariant every at, earlier in made { suits(earlier, plan, at) }
 
     var rng = random.stream(seed, number)
-    puzzle = puzzles.make(
+    puzzle = search.find_puzzle(
       plan.syllabus,
       plan.steps_at(number),
       edit rng,
@@ -104,7 +105,7 @@ pub fn Draft.swap(edit self, number: Int) {
 
   at = number - 1
   @history.swap_out(@puzzles[at])
-  fresh = puzzles.make(
+  fresh = search.find_puzzle(
     @plan.syllabus,
     @plan.steps_at(at),
     edit @streams[at],

@@ -1,9 +1,11 @@
 import random
 import ./facts { Syllabus }
+import ./search
 
 fn puzzle_of(step_count: Int) -> Puzzle {
   var rng = random.new(1)
-  puzzles.make(Syllabus.everything(), step_count, edit rng) else panic("every seed has a puzzle")
+  search.find_puzzle(Syllabus.everything(), step_count, edit rng)
+    else panic("every seed has a puzzle")
 }
 
 test "a key that's like another calls for one long search, for each fact that's practiced" {

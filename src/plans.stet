@@ -1,7 +1,6 @@
 // What the teacher asks for on a sheet.
 import ./facts { Fact, Syllabus }
-import ./puzzles { StepCount }
-import ./ramps { Ramp }
+import ./ramps { Ramp, StepCount }
 
 pub type PuzzleCount = Int where it >= 1
 

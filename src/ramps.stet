@@ -1,5 +1,6 @@
 // How many steps each puzzle of a sheet has.
-import ./puzzles { StepCount }
+
+pub type StepCount = Int where it >= 2
 
 // The steps of the first puzzle and of the last.
 pub data Ramp { low: StepCount, high: StepCount } where low <= high

@@ -3,12 +3,14 @@ import ./facts { Fact, Syllabus }
 import ./marker { Turn }
 import ./pages { Printout }
 import ./paper
+import ./ramps { StepCount }
+import ./search
 
 fn batch_of(count: Size) -> Batch {
   var rng = random.new(1)
   made = List.filled_by(
     count,
-    _ => puzzles.make(Syllabus.everything(), 4, edit rng) else panic("there is one"),
+    _ => search.find_puzzle(Syllabus.everything(), 4, edit rng) else panic("there is one"),
   )
   Batch { puzzles: made, recipe: "the recipe" }
 }
@@ -66,12 +68,12 @@ test "the code goes by the puzzles and their order, and not by the command" {
 fn marked(
   seed: Int,
   syllabus: Syllabus,
-  step_count: puzzles.StepCount,
+  step_count: StepCount,
   practiced: Fact? = none,
 ) -> List<Text> {
   var rng = random.new(seed)
-  puzzle =
-    puzzles.make(syllabus, step_count, edit rng, practiced) else panic("these facts have a puzzle")
+  puzzle = search.find_puzzle(syllabus, step_count, edit rng, practiced)
+    else panic("these facts have a puzzle")
   names = syllabus.facts.map(fact => "{fact.name}")
   turn = Turn { step_count, practiced: practiced.map(fact => "{fact.name}") }
   marker.mark_turns(printout_of([puzzle]), names, [turn])
@@ -109,7 +111,8 @@ test "a puzzle needs its fact when the class has only a few" {
 // the search for one went by the key's relations and not the pupil's.
 test "a way round the practiced fact counts, even by a straight or a reflex angle" {
   var rng = random.stream(5, 0)
-  puzzle = puzzles.make(Syllabus.everything(), 5, edit rng, :cointerior) else panic("there is one")
+  puzzle =
+    search.find_puzzle(Syllabus.everything(), 5, edit rng, :cointerior) else panic("there is one")
   turn = Turn { step_count: 5, practiced: "cointerior" }
   marker.mark_turns(printout_of([puzzle]), Fact.all.map(fact => "{fact.name}"), [turn])
 }

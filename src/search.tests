@@ -1,3 +1,5 @@
+import ./puzzles { Numbers }
+
 type FewSteps = Int where 2 <= it <= 6
 
 test "a puzzle has a few givens, none of them spare, and no shortcut" (
@@ -5,7 +7,8 @@ test "a puzzle has a few givens, none of them spare, and no shortcut" (
   step_count: FewSteps,
 ) {
   var rng = random.new(seed)
-  puzzle = make(Syllabus.everything(), step_count, edit rng) else panic("every seed has a puzzle")
+  puzzle =
+    find_puzzle(Syllabus.everything(), step_count, edit rng) else panic("every seed has a puzzle")
   solver = Solver(survey.relations_for_key(puzzle.drawing.figure), Syllabus.everything())
   givens = puzzle.chain.givens
   expect 1 <= givens.size <= 5
@@ -20,7 +23,7 @@ test "a puzzle has a few givens, none of them spare, and no shortcut" (
 // x = 360° − 197° − 81° − 51°.
 test "a puzzle that a concave quadrilateral solves in four steps isn't set for seven" {
   var rng = random.stream(23, 2)
-  puzzle = make(Syllabus.everything(), 7, edit rng) else panic("every seed has a puzzle")
+  puzzle = find_puzzle(Syllabus.everything(), 7, edit rng) else panic("every seed has a puzzle")
   expect puzzle.numbers() != Numbers { givens: [51, 99, 163], answer: 31 }
 }
 
@@ -33,7 +36,7 @@ test "a puzzle isn't set if a given cancels in its key" {
 
   var rng = random.stream(seed, number)
   syllabus = Syllabus.read(names)
-  puzzle = make(syllabus, step_count, edit rng) else panic("these facts have a puzzle")
+  puzzle = find_puzzle(syllabus, step_count, edit rng) else panic("these facts have a puzzle")
   expect puzzle.numbers() != once_set
 }
 
@@ -41,7 +44,7 @@ test "a puzzle isn't set if a given cancels in its key" {
 test "a puzzle isn't set if a longer way than its key does without a given" {
   var rng = random.stream(2, 0)
   syllabus = Syllabus { facts: [:point, :vertical, :alternate, :corresponding] }
-  puzzle = make(syllabus, 3, edit rng) else panic("these facts have a puzzle")
+  puzzle = find_puzzle(syllabus, 3, edit rng) else panic("these facts have a puzzle")
   expect puzzle.numbers() != Numbers { givens: [30, 111, 150], answer: 39 }
 }
 
@@ -64,23 +67,23 @@ test "a puzzle isn't set if simultaneous equations do without a given" {
   )
 
   var rng = random.stream(seed, 0)
-  puzzle = make(Syllabus.read(names), step_count, edit rng) else panic("these facts have a puzzle")
+  puzzle =
+    find_puzzle(Syllabus.read(names), step_count, edit rng) else panic("these facts have a puzzle")
   expect puzzle.numbers() != once_set
 }
 
 test "facts that lead nowhere make no puzzle" {
   var rng = random.new(1)
-  expect make(Syllabus { facts: [:square] }, 2, edit rng) is none
+  expect find_puzzle(Syllabus { facts: [:square] }, 2, edit rng) is none
 }
 
 test "most short puzzles on quadrilaterals have at most two spare lines" {
   set_time_limit(120s)
   var rng = random.new(1), lean = 0
   for _ in 0..20 {
-    puzzle =
-      make(Syllabus.everything(), 2, edit rng, :quadrilateral) else panic("every seed has a puzzle")
-    figure = puzzle.drawing.figure
-    if figure.edges.count(edge => not is_used(edge, puzzle.chain, figure)) <= 2 { lean += 1 }
+    puzzle = find_puzzle(Syllabus.everything(), 2, edit rng, :quadrilateral)
+      else panic("every seed has a puzzle")
+    if scores.count_idle_edges(puzzle.chain, puzzle.drawing.figure) <= 2 { lean += 1 }
   }
 
   expect lean >= 16
@@ -89,9 +92,8 @@ test "most short puzzles on quadrilaterals have at most two spare lines" {
 test "most puzzles use every line that's drawn" {
   var rng = random.new(1), lean = 0
   for _ in 0..40 {
-    puzzle = make(Syllabus.everything(), 4, edit rng) else panic("every seed has a puzzle")
-    figure = puzzle.drawing.figure
-    if figure.edges.all(edge => is_used(edge, puzzle.chain, figure)) { lean += 1 }
+    puzzle = find_puzzle(Syllabus.everything(), 4, edit rng) else panic("every seed has a puzzle")
+    if scores.count_idle_edges(puzzle.chain, puzzle.drawing.figure) == 0 { lean += 1 }
   }
 
   expect lean >= 32
