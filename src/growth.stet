@@ -6,14 +6,13 @@ import ./facts { Syllabus }
 import ./figures { Edge, Figure, Misfit, ShapeKind }
 import ./plane { Position, Segment }
 
-pub type Piece =
+type Piece =
   | square
   | equilateral
   | isosceles_on_base
   | isosceles_on_leg
   | scalene
   | trapezoid
-  | quadrilateral  // with no parallel sides
   | parallel_line  // through a corner, and parallel to another side
   | parallel_cut   // across a shape, and parallel to one of its sides
   | cut            // from a corner or a side, across a shape
@@ -33,8 +32,7 @@ fn Piece.weight(self, syllabus: Syllabus) -> F64 {
     :trapezoid => (has_parallels, 1.5)
     :parallel_line | :parallel_cut => (has_parallels, 3.0)
     :scalene | :cut | :extension | :bow_tie => (true, 2.0)
-    :quadrilateral => (false, 0.0)  // It only starts a figure that practices it.
-    :join => (true, 6.0)            // Most joins don't fit.
+    :join => (true, 6.0)  // Most joins don't fit.
   }
 
   if is_useful { weight } else { 0.0 }
@@ -54,17 +52,30 @@ const first_pieces: List<Piece> = [
   :trapezoid,
 ]
 
-// Returns a figure of one shape, whose first side is 1 long. It's chosen at random, unless it's
-// given.
-pub fn start(syllabus: Syllabus, edit rng: Rng, shape: Piece? = none) -> Figure {
-  var base = Figure()
-  left = base.add_point(vec2(0.0, 0.0))
-  right = base.add_point(vec2(1.0, 0.0))
-  _ = base.connect(left, right) catch _ { panic("a level line runs at 0°") }
+// Returns a figure of one shape, which is chosen at random.
+pub fn start(syllabus: Syllabus, edit rng: Rng) -> Figure {
   loop {
-    piece = shape else choose(first_pieces, syllabus, edit rng)
-    if attached(base, piece, edit rng) is some(figure) { return figure }
+    piece = choose(first_pieces, syllabus, edit rng)
+    if attached(first_side(), piece, edit rng) is some(figure) { return figure }
   }
+}
+
+// Returns a quadrilateral with no parallel sides, which is a shape that no piece adds.
+pub fn start_with_quadrilateral(edit rng: Rng) -> Figure {
+  loop {
+    var figure = first_side()
+    add_quadrilateral(edit figure, edit rng) catch _ { continue }
+    if is_tidy(figure) { return figure }
+  }
+}
+
+// A level line, 1 long, for the first shape to stand on.
+fn first_side() -> Figure {
+  var figure = Figure()
+  left = figure.add_point(vec2(0.0, 0.0))
+  right = figure.add_point(vec2(1.0, 0.0))
+  _ = figure.connect(left, right) catch _ { panic("a level line runs at 0°") }
+  figure
 }
 
 // Returns the figure with one more piece, or none if the piece that was tried didn't fit.
@@ -86,7 +97,6 @@ fn attach(edit figure: Figure, piece: Piece, edit rng: Rng) fails Misfit {
     :isosceles_on_leg => add_isosceles_on_leg(edit figure, edit rng)
     :scalene => add_scalene(edit figure, edit rng)
     :trapezoid => add_trapezoid(edit figure, edit rng)
-    :quadrilateral => add_quadrilateral(edit figure, edit rng)
     :parallel_line => add_parallel_line(edit figure, edit rng)
     :parallel_cut => add_parallel_cut(edit figure, edit rng)
     :cut => add_cut(edit figure, edit rng)

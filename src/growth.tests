@@ -43,9 +43,22 @@ test "every kind of piece can be attached" {
   expect fitted > 0
 }
 
+test "a plain quadrilateral can be attached to another shape too" {
+  var rng = random.new(1), fitted = 0
+  for _ in 0..100 {
+    var figure = start(Syllabus.everything(), edit rng)
+    edge_count = figure.edges.size
+    add_quadrilateral(edit figure, edit rng) catch _ { continue }
+    expect figure.edges.size > edge_count
+    if is_tidy(figure) { fitted += 1 }
+  }
+
+  expect fitted > 0
+}
+
 test "a plain quadrilateral has no sides that look parallel" (seed: Int) {
   var rng = random.new(seed)
-  sides = start(Syllabus.everything(), edit rng, :quadrilateral).edges.map(edge => edge.direction)
+  sides = start_with_quadrilateral(edit rng).edges.map(edge => edge.direction)
   expect sides.size == 4
   for at, side in sides {
     for other in sides[..at] { expect 10 <= (side - other).floor_mod(180) <= 170 }

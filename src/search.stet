@@ -15,9 +15,10 @@ import ./scores
 import ./solver { Solver }
 import ./survey
 
-// Comparing more figures leaves fewer idle lines, but makes the puzzles less varied.
-const figures_to_compare = 30
-const figures_before_giving_up = 10_000
+// A round grows one figure from each of the tactics' starts. Comparing more figures leaves fewer
+// idle lines, but makes the puzzles less varied.
+const rounds_to_compare = 30
+const rounds_before_giving_up = 10_000
 const max_pieces = 8
 const draws_of_givens = 6
 
@@ -39,22 +40,41 @@ pub fn find_puzzle(
   claim if result is some(puzzle) { puzzles.is_readable(puzzle) }
   claim if result is some(puzzle) { not history.numbers.has(puzzle.numbers()) }
 
-  var search = Search { syllabus, step_count, practiced, history }
-  for tried in 0..figures_before_giving_up {
-    if tried >= figures_to_compare and search.can_settle() { break }
-    search.try_new_figure(edit rng)
-
-    // The usual figures seldom need this sum, since other facts give their angles as quickly.
-    if practiced == :quadrilateral { search.try_new_figure(edit rng, :quadrilateral) }
+  tactics = tactics_for(step_count, practiced)
+  var search = Search { syllabus, step_count, practiced, tactics, history }
+  for round in 0..rounds_before_giving_up {
+    if round >= rounds_to_compare and search.can_settle() { break }
+    for start in tactics.starts { search.try_new_figure(start, edit rng) }
   }
 
   search.best
+}
+
+// What a figure grows from.
+type Start = any_shape | plain_quadrilateral
+
+type GivenCount = Int where 1 <= it <= 5
+
+// Which figures a search grows, and how many givens it draws on them.
+data Tactics { starts: List<Start>, fewest_givens: GivenCount, most_givens: GivenCount }
+  where fewest_givens <= most_givens
+
+// This is the only place where one practiced fact is treated differently from another.
+fn tactics_for(step_count: StepCount, practiced: Fact?) -> Tactics {
+  if practiced == :quadrilateral {
+    // The usual figures seldom need this sum, since other facts give their angles as quickly. It
+    // also takes three known angles, which fewer givens seldom lead to.
+    Tactics { starts: [:any_shape, :plain_quadrilateral], fewest_givens: 3, most_givens: 5 }
+  } else {
+    Tactics { starts: [:any_shape], fewest_givens: 1, most_givens: min(step_count, 4) + 1 }
+  }
 }
 
 type Search {
   syllabus: Syllabus,
   step_count: StepCount,
   practiced: Fact?,
+  tactics: read Tactics,
   history: read History,
   best: Puzzle? = none,
 }
@@ -79,8 +99,13 @@ fn Search.rank(self, chain: Chain, figure: Figure) -> (Int, Int) {
 }
 
 // Looks for a puzzle after each piece that's added.
-fn Search.try_new_figure(edit self, edit rng: Rng, first_shape: growth.Piece? = none) {
-  var figure = growth.start(@syllabus, edit rng, first_shape), pieces = 1
+fn Search.try_new_figure(edit self, start: Start, edit rng: Rng) {
+  var figure = match start {
+    :any_shape => growth.start(@syllabus, edit rng)
+    :plain_quadrilateral => growth.start_with_quadrilateral(edit rng)
+  }
+
+  var pieces = 1
   for _ in 0..5 * max_pieces {
     figure = growth.grown(figure, @syllabus, edit rng) else continue
     @try_givens(drawings.draw(drawings.leveled(figure)) else return, edit rng)
@@ -94,18 +119,13 @@ fn Search.try_givens(edit self, drawing: Drawing, edit rng: Rng) {
   solver = Solver(survey.relations_for_key(figure), @syllabus)
   markable = solver.angles.filter(angle => puzzles.can_be_marked(angle, figure))
   for _ in 0..draws_of_givens {
-    givens = choose_givens(solver, markable, @count_of_givens(edit rng), edit rng)
+    count = rng.between(@tactics.fewest_givens, @tactics.most_givens)
+    givens = choose_givens(solver, markable, count, edit rng)
     for chain in solver.chains(givens, @step_count) {
       if chain.givens.is_empty() or not markable.has(chain.target()) { continue }
       @consider(chain, drawing)
     }
   }
-}
-
-fn Search.count_of_givens(self, edit rng: Rng) -> Size {
-  // A quadrilateral's sum takes three known angles, which fewer givens seldom lead to.
-  if @practiced == :quadrilateral { return rng.between(3, 5) }
-  rng.between(1, min(@step_count, 4) + 1)
 }
 
 // Keeps this puzzle if it's the best so far, and is fit to set. The slowest tests come last.
