@@ -46,20 +46,6 @@ pub spec fn suits(puzzle: Puzzle, plan: Plan, at: Int) -> Bool {
 // The search gave up after it had made this many puzzles.
 pub data NoPuzzle { plan: Plan, made: Size }
 
-pub fn NoPuzzle.message(self) -> LogLine {
-  steps = @plan.steps_at(@made)
-  advice: LogLine = "Try other steps, more facts or a smaller --count."
-  if @plan.fact_at(@made) is some(fact) {
-    "couldn't find puzzle {@made + 1}, of {steps} steps, to practice {fact.name}. {advice}"
-  } else if not @plan.steps.is_level() {
-    "couldn't find puzzle {@made + 1}, of {steps} steps. {advice}"
-  } else if @made > 0 {
-    "found only {@made} of {@plan.count} different puzzles. Try a smaller --count or more facts."
-  } else {
-    "found no readable puzzle of {steps} steps with those facts. Try fewer steps or more facts."
-  }
-}
-
 pub fn Draft.new(plan: Plan, seed: Int) -> Draft {
   claim if succeeds { result.plan == plan }
 

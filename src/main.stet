@@ -3,6 +3,7 @@ import cli
 import io
 import ./drafts { Draft, NoFreshPuzzle, NoPuzzle }
 import ./facts { Syllabus }
+import ./messages
 import ./plans { Plan, Practice, PuzzleCount }
 import ./puzzles
 import ./ramps { Ramp }
@@ -44,37 +45,22 @@ Options is cli.Cli {
 }
 
 fn Options.plan(self) -> Plan {
-  syllabus = Syllabus.read(@facts else "all") catch e { fail unknown_in("--facts", e.name) }
+  syllabus = Syllabus.read(@facts else "all") catch e { fail messages.unknown_fact("--facts", e) }
   var plan = Plan { syllabus, steps: @steps, count: @count, practice: none }
-  if @practice is some(list) { plan.practice = read_practice(list, syllabus) }
-  if @swap is some(list) { plan.swaps = read_swaps(list, @count) }
-  plan
-}
-
-fn read_practice(list: Str, syllabus: Syllabus) -> Practice {
-  Practice.read(list, syllabus) catch e {
-    fail match e {
-      facts.UnknownFact(unknown) => unknown_in("--practice", unknown.name)
-      plans.NotPermitted(refused) =>
-        cli.invalid("chase", "--practice has {refused.fact.name}, which --facts doesn't permit")
+  if @practice is some(list) {
+    plan.practice = Practice.read(list, syllabus) catch e {
+      fail match e {
+        facts.UnknownFact(unknown) => messages.unknown_fact("--practice", unknown)
+        plans.NotPermitted(refused) => messages.not_permitted(refused)
+      }
     }
   }
-}
 
-fn read_swaps(list: Str, count: PuzzleCount) -> List<Int> {
-  plans.read_swaps(list, count) catch e {
-    fail cli.invalid(
-      "chase",
-      "--swap has {e.item}, but must be puzzles' numbers from 1 to {count}, with commas between them",
-    )
+  if @swap is some(list) {
+    plan.swaps = plans.read_swaps(list, @count) catch e { fail messages.not_on_sheet(e, @count) }
   }
-}
 
-fn unknown_in(option: Literal, name: Str) -> cli.Error {
-  cli.invalid(
-    "chase",
-    "{option} has {name}, but must be names from --list-facts, with commas between them",
-  )
+  plan
 }
 
 fn make_batch(plan: Plan, seed: Seed) -> Batch {
@@ -145,7 +131,7 @@ fn save(batch: Batch, folder: Path, prefix: Str) {
   // The worksheet goes last, so that wherever this stops, it isn't left without its keys.
   for (path, text) in reverse missing { io.save_new(path, text) }
 
-  io.write_stdout("Saved {prefix}-worksheet.svg, {prefix}-key.svg and {prefix}-key.txt.\n")
+  io.write_stdout(messages.saved(prefix))
 }
 
 fn holds(path: Path, text: Str) -> Bool {
@@ -169,7 +155,7 @@ fn run(options: Options) {
     })
   }
 
-  if plan.missed_turns() is some(missed) { io.print_error("chase: {missed.message()}") }
+  if plan.missed_turns() is some(missed) { io.print_error(messages.missed_turns(missed)) }
 }
 
 fn read_options() -> Options {
@@ -180,9 +166,7 @@ fn read_options() -> Options {
 }
 
 fn refuse_repeats(flag: Literal, spellings: [Str]) {
-  if Env.args().count(arg => spellings.has(arg)) > 1 {
-    fail cli.invalid("chase", "{flag} was given twice")
-  }
+  if Env.args().count(arg => spellings.has(arg)) > 1 { fail messages.given_twice(flag) }
 }
 
 fn main() -> u8 {
@@ -190,16 +174,10 @@ fn main() -> u8 {
   run(options) catch e {
     return match e {
       cli.Error(error) => cli.report(error)
-      NoPuzzle(search) => io.report(1, "chase: {search.message()}")
-      NoFreshPuzzle(swap) => io.report(
-        1,
-        "chase: couldn't find a fresh puzzle to swap for puzzle {swap.number}. Try another seed or more facts.",
-      )
-      NameTaken(file) => io.report(
-        3,
-        "chase: {file.name} is already there and differs, so nothing was saved. Try another folder or seed.",
-      )
-      io.Error(error) => io.report(3, "chase: {error}")
+      NoPuzzle(failure) => io.report(1, messages.no_puzzle(failure))
+      NoFreshPuzzle(failure) => io.report(1, messages.no_fresh_puzzle(failure))
+      NameTaken(file) => io.report(3, messages.name_taken(file.name))
+      io.Error(error) => io.report(3, messages.cannot_write(error))
     }
   }
 

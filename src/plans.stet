@@ -42,11 +42,6 @@ pub fn Plan.missed_turns(self) -> MissedTurns? {
   if missed.is_empty() { none } else { MissedTurns { facts: missed, count_needed } }
 }
 
-pub fn MissedTurns.message(self) -> Text {
-  names = @facts.map(fact => fact.name).join(", ")
-  "this sheet has no turn for {names}. With --count {@count_needed}, every listed fact gets one."
-}
-
 // Returns the command that makes the same sheet again.
 pub fn Plan.recipe(self, seed: Int) -> Text {
   var recipe = "chase --seed {seed} --steps {@steps} --count {@count} --facts {@syllabus}"
