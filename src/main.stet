@@ -7,7 +7,7 @@ import ./messages
 import ./plans { Plan, Practice, PuzzleCount }
 import ./puzzles
 import ./ramps { Ramp }
-import ./sheets { Batch }
+import ./sheets { Sheet }
 
 // No file is ever changed or removed, since save_new only takes a name that's free.
 claim never uses files except [files.read, io.make_folders, io.lock, io.save_new]
@@ -63,7 +63,7 @@ fn Options.plan(self) -> Plan {
   plan
 }
 
-fn make_batch(plan: Plan, seed: Seed) -> Batch {
+fn make_sheet(plan: Plan, seed: Seed) -> Sheet {
   claim if succeeds { result.puzzles.size == plan.count }
   claim if succeeds {
     every at, puzzle in result.puzzles { drafts.suits(puzzle, plan, at) }
@@ -101,19 +101,19 @@ fn make_batch(plan: Plan, seed: Seed) -> Batch {
     draft.swap(number)
   }
 
-  Batch { puzzles: draft.puzzles, recipe: plan.recipe(seed) }
+  Sheet { puzzles: draft.puzzles, recipe: plan.recipe(seed) }
 }
 
 // A file of this name is already there, and isn't what would be saved.
 data NameTaken { name: Text }
 
-fn save(batch: Batch, folder: Path, prefix: Str) {
+fn save(sheet: Sheet, folder: Path, prefix: Str) {
   claim if fails NameTaken(_) { io.save_new never called }
 
   files: List<(Text, Text)> = [
-    ("{prefix}-worksheet.svg", batch.worksheet()),
-    ("{prefix}-key.svg", batch.illustrated_key()),
-    ("{prefix}-key.txt", batch.plain_key()),
+    ("{prefix}-worksheet.svg", sheet.worksheet()),
+    ("{prefix}-key.svg", sheet.illustrated_key()),
+    ("{prefix}-key.txt", sheet.plain_key()),
   ]
 
   io.make_folders(folder)
@@ -144,14 +144,14 @@ fn run(options: Options) {
   if options.list_facts { return io.write_stdout(facts.listing()) }
 
   seed = options.seed else Random.below(1_000_000_000)
-  batch = make_batch(plan, seed)
+  sheet = make_sheet(plan, seed)
   if options.out is some(folder) {
-    save(batch, folder.path(), plan.file_prefix(seed))
+    save(sheet, folder.path(), plan.file_prefix(seed))
   } else {
     io.write_stdout(match options.print else :worksheet {
-      :worksheet => batch.worksheet()
-      :key => batch.illustrated_key()
-      :text => batch.plain_key()
+      :worksheet => sheet.worksheet()
+      :key => sheet.illustrated_key()
+      :text => sheet.plain_key()
     })
   }
 

@@ -42,12 +42,20 @@ pub fn Plan.missed_turns(self) -> MissedTurns? {
   if missed.is_empty() { none } else { MissedTurns { facts: missed, count_needed } }
 }
 
-// Returns the command that makes the same sheet again.
-pub fn Plan.recipe(self, seed: Int) -> Text {
-  var recipe = "chase --seed {seed} --steps {@steps} --count {@count} --facts {@syllabus}"
-  if @practice is some(practice) { recipe += " --practice {practice}" }
-  if not @swaps.is_empty() { recipe += " --swap {@swap_list(",")}" }
-  recipe
+// The command that makes a sheet again. `lists` has its last options, such as "--swap 3,5", which
+// can be of any length, and `start` is the rest, which is never long.
+pub data Recipe { start: Text, lists: List<Text> = [] }
+
+pub Recipe is Shown {
+  fn text(self) -> Text { ([@start] + @lists).join(" ") }
+}
+
+pub fn Plan.recipe(self, seed: Int) -> Recipe {
+  start = "chase --seed {seed} --steps {@steps} --count {@count} --facts {@syllabus}"
+  var lists = List<Text>()
+  if @practice is some(practice) { lists.push("--practice {practice}") }
+  if not @swaps.is_empty() { lists.push("--swap {@swap_list(",")}") }
+  Recipe { start, lists }
 }
 
 // Returns how the sheet's files' names begin, so that it can go beside last week's, and beside the

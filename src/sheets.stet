@@ -1,14 +1,14 @@
-// Sets out a batch of puzzles as a worksheet, an illustrated key and a plain key.
+// Sets out a sheet as a worksheet, an illustrated key and a plain key.
 import markup
 import unicode/wrapping
 import ./boards
 import ./codes
 import ./pictures { ink }
+import ./plans { Recipe }
 import ./puzzles { Puzzle }
 import ./wording
 
-// `recipe` is the command that makes the same batch again.
-pub data Batch { puzzles: List<Puzzle>, recipe: Text }
+pub data Sheet { puzzles: List<Puzzle>, recipe: Recipe }
 
 const title = "Chase the Missing Angle"
 const margin = 24
@@ -81,7 +81,7 @@ fn Column.add_row(edit self, columns: [Column]) {
   @height += scale * tallest + 10
 }
 
-pub fn Batch.worksheet(self) -> Text {
+pub fn Sheet.worksheet(self) -> Text {
   var cells = List<Column>()
   for at, puzzle in @puzzles {
     var cell = Column {}
@@ -98,7 +98,7 @@ pub fn Batch.worksheet(self) -> Text {
   @page(title, "Work out the angle marked x, and give a reason for each step.", body)
 }
 
-pub fn Batch.illustrated_key(self) -> Text {
+pub fn Sheet.illustrated_key(self) -> Text {
   var body = Column { height: header_height }
   for at, puzzle in @puzzles {
     explanation = explanation_of(puzzle)
@@ -129,16 +129,16 @@ fn steps_column(explanation: wording.Explanation) -> Column {
   column
 }
 
-pub fn Batch.plain_key(self) -> Text {
+pub fn Sheet.plain_key(self) -> Text {
   var text = "{@name()}\n\n"
   for at, puzzle in @puzzles { text += "{explanation_of(puzzle).plain_text(at + 1)}\n" }
 
   "{text}{@recipe}\n"
 }
 
-fn Batch.name(self) -> Text { "Sheet {codes.code_of(@puzzles)}" }
+fn Sheet.name(self) -> Text { "Sheet {codes.code_of(@puzzles)}" }
 
-fn Batch.page(self, heading: Str, instruction: Str, body: Column) -> Text {
+fn Sheet.page(self, heading: Str, instruction: Str, body: Column) -> Text {
   rows = foot_rows(@recipe)
   foot_top = body.height + 18
   height = foot_top + foot_line_height * (rows.size - 1) + 16
@@ -156,12 +156,11 @@ fn Batch.page(self, heading: Str, instruction: Str, body: Column) -> Text {
   svg.xml()
 }
 
-// Only --practice and --swap can make a command too long for one row. It's broken before the first
-// of them, or after a comma in their lists.
-fn foot_rows(recipe: Str) -> List<Text> {
-  cut = recipe.find_bytes("--practice") else recipe.find_bytes("--swap") else recipe.size
-  var rows: List<Text> = [recipe[..cut]]
-  for piece in recipe[cut..].replace(",", ",\n").lines() {
+// A command that's too long for one row is broken before its lists, or after a comma in them.
+fn foot_rows(recipe: Recipe) -> List<Text> {
+  if recipe.lists.is_empty() { return [recipe.start] }
+  var rows: List<Text> = ["{recipe.start} "]
+  for piece in recipe.lists.join(" ").replace(",", ",\n").lines() {
     if rows[rows.size - 1].size + piece.size > foot_row_characters { rows.push("") }
     rows[rows.size - 1] += piece
   }

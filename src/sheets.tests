@@ -6,27 +6,35 @@ import ./paper
 import ./ramps { StepCount }
 import ./search
 
-fn batch_of(count: Size) -> Batch {
+fn sheet_of(count: Size) -> Sheet {
   var rng = random.new(1)
   made = List.filled_by(
     count,
     _ => search.find_puzzle(Syllabus.everything(), 4, edit rng) else panic("there is one"),
   )
-  Batch { puzzles: made, recipe: "the recipe" }
+  Sheet { puzzles: made, recipe: Recipe { start: "the recipe" } }
 }
 
 test "the worksheet has each figure, and only the key has its steps" {
   count = each(1, 2, 3)
-  batch = batch_of(count)
-  expect batch.worksheet().count("class='figure'") == count
-  expect batch.worksheet().count("class='step'") == 0 and not batch.worksheet().contains("x = ")
-  expect batch.illustrated_key().count("<path class='step'") == 3 * count
-  expect batch.plain_key().count(" 4. x = ") == count
+  sheet = sheet_of(count)
+  expect sheet.worksheet().count("class='figure'") == count
+  expect sheet.worksheet().count("class='step'") == 0 and not sheet.worksheet().contains("x = ")
+  expect sheet.illustrated_key().count("<path class='step'") == 3 * count
+  expect sheet.plain_key().count(" 4. x = ") == count
 }
 
 test "six puzzles fit a page of A4" {
-  height = batch_of(6).worksheet().split('\'').get(5)?.to_int() else panic("the SVG has a height")
+  height = sheet_of(6).worksheet().split('\'').get(5)?.to_int() else panic("the SVG has a height")
   expect page_width < height <= page_width * 297 / 210
+}
+
+test "the foot breaks before its lists or after a comma in them, and nowhere else" {
+  start = "c,".repeat(65)
+  expect foot_rows(Recipe { start }) == [start]
+  expect foot_rows(Recipe { start, lists: ["--swap 1,2"] }) == ["{start} --swap 1,", "2"]
+  expect foot_rows(Recipe { start, lists: ["--practice all", "--swap 1,2"] })
+    == ["{start} ", "--practice all --swap 1,2"]
 }
 
 test "wherever brackets fall, a row keeps them whole, fits its column and loses nothing" {
@@ -45,17 +53,17 @@ test "wherever brackets fall, a row keeps them whole, fits its column and loses 
   }
 }
 
-fn printout_of(made: [Puzzle], recipe: Str = "the recipe") -> Printout {
-  batch = Batch { puzzles: made, recipe }
+fn printout_of(made: [Puzzle], command: Str = "the recipe") -> Printout {
+  sheet = Sheet { puzzles: made, recipe: Recipe { start: command } }
   Printout {
-    worksheet: batch.worksheet(),
-    illustrated_key: batch.illustrated_key(),
-    plain_key: batch.plain_key(),
+    worksheet: sheet.worksheet(),
+    illustrated_key: sheet.illustrated_key(),
+    plain_key: sheet.plain_key(),
   }
 }
 
 test "the code goes by the puzzles and their order, and not by the command" {
-  made = batch_of(4).puzzles
+  made = sheet_of(4).puzzles
   var sheets: List<List<Puzzle>> = made.map(puzzle => [puzzle])
   for first in made { sheets += made.map(second => copy [first, second][..]) }
 
