@@ -13,7 +13,8 @@ pub fn code_of(sheet: [Puzzle]) -> Text {
   Int(hash % 1_000_000).zero_pad(6)
 }
 
-// Any change to this text changes the codes of sheets that are already printed.
+// Any change to this text changes the codes of sheets that are already printed. It takes in
+// wording.key_lines, and through those the statements in facts.stet.
 fn description(puzzle: Puzzle) -> Text {
   (figure, chain) = (puzzle.drawing.figure, puzzle.chain)
   var parts = List<Text>()
@@ -29,7 +30,7 @@ fn description(puzzle: Puzzle) -> Text {
   }
 
   parts.push("x {name(figure.points_of(chain.target()))}")
-  for at, step in wording.explain(chain, figure).steps {
+  for at, step in wording.key_lines(chain, figure) {
     parts.push("step {at + 1} {step.working} {step.reason}")
   }
 

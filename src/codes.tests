@@ -4,6 +4,7 @@ import ./chains { Chain, Step }
 import ./drawings
 import ./facts { Fact, Syllabus }
 import ./figures { Figure }
+import ./plane
 import ./relations { Relation }
 import ./samples
 import ./search
@@ -118,4 +119,33 @@ test "another sum or another reason changes the code, though each step finds the
   })
 
   expect Set.of(codes).size == 3
+}
+
+// Returns a puzzle of one step for each way to use each of the figure's relations.
+fn single_steps(figure: Figure) -> List<Puzzle> {
+  drawing = drawings.draw(figure) else panic("the figure fits")
+  var made = List<Puzzle>()
+  for relation in survey.relations_for_key(figure) {
+    for angle in relation.angles() {
+      var chain = Chain(Syllabus.everything(), relation.angles().filter(other => other != angle))
+      expect chain.add(Step { relation, angle })
+      made.push(Puzzle { drawing, chain, labels: [] })
+    }
+  }
+
+  made
+}
+
+// If this fails, a key that's printed today won't show the code of a worksheet from before.
+test "no fact or sum has been reworded, which would change the codes of printed sheets" {
+  // AC and EC run on past C, for vertically opposite and corresponding angles.
+  var crossed = samples.marked_flag()
+  for direction in [70.0, 180.0] {
+    end = crossed.add_point(crossed.positions[2] + plane.unit(direction))
+    crossed.connect(2, end)
+  }
+
+  made = single_steps(samples.house()) + single_steps(crossed)
+  expect Set.of(made.flat_map(one => one.chain.tally())).size == Fact.all.size
+  expect code_of(made) == "761549"
 }

@@ -1,5 +1,7 @@
 // The angle facts that a key may cite, and the ones that a class has covered.
 
+// Keys print these statements, and a sheet's code is worked out from its keys' steps (codes.stet).
+// So rewording one changes the code of every printed sheet that cites it.
 pub table Fact  | statement: Str {
   line          | "Angles on a straight line add up to 180°"
   point         | "Angles around a point add up to 360°"

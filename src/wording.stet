@@ -32,12 +32,7 @@ pub data Explanation { answer: Text, givens: Text, steps: List<KeyLine> }
 
 pub fn explain(chain: Chain, figure: Figure, practiced: Fact? = none) -> Explanation {
   givens = chain.givens.map(given => "{angle_name(given, figure)} = {size(given)}")
-  var steps = chain.steps.map(step => KeyLine {
-    working: working(step, figure),
-    reason: justification(step.relation.reason),
-  })
-
-  steps[steps.size - 1].working.insert(0, "x = ")
+  steps = key_lines(chain, figure)
   var answer = "x = {size(chain.target())}"
   if practiced is some(fact) {
     at = chain.first_citing(fact) else panic("a key cites the fact that it practices")
@@ -45,6 +40,19 @@ pub fn explain(chain: Chain, figure: Figure, practiced: Fact? = none) -> Explana
   }
 
   Explanation { answer, givens: "Given {series(givens.sorted())}.", steps }
+}
+
+// A sheet's code is worked out from these lines. So any change to them, in `working`,
+// `justification` or the names that those use, changes the codes of sheets that are already
+// printed.
+pub fn key_lines(chain: Chain, figure: Figure) -> List<KeyLine> {
+  var lines = chain.steps.map(step => KeyLine {
+    working: working(step, figure),
+    reason: justification(step.relation.reason),
+  })
+
+  lines[lines.size - 1].working.insert(0, "x = ")
+  lines
 }
 
 pub fn Explanation.plain_text(self, puzzle_number: Int) -> Text {
@@ -57,7 +65,7 @@ pub fn Explanation.plain_text(self, puzzle_number: Int) -> Text {
   text
 }
 
-// Rearranges the step's relation for its angle.
+// Rearranges the step's relation for its angle. Rewording a sum changes sheets' codes.
 fn working(step: Step, figure: Figure) -> Text {
   parts = step.relation.parts
   calculation: Text? = match step.relation.total {
@@ -80,6 +88,7 @@ fn remainder(total: Int, step: Step) -> Text {
   if shares == 1 { difference } else { "({difference}) ÷ {shares}" }
 }
 
+// Rewording a reason changes sheets' codes.
 fn justification(reason: Reason) -> Text {
   place: Text? = match reason {
     :on_line(points) => path_name(points)
