@@ -1,11 +1,10 @@
 // Works out the code that ties a worksheet to its keys. It goes by what a pupil is shown and asked,
 // and by the key's steps, and not by the command or the order in which a puzzle's parts were made.
 import xxh
-import ./angles { Point }
 import ./labels { letter }
 import ./plane { Position, Segment }
 import ./puzzles { Puzzle }
-import ./wording
+import ./wording { spell }
 
 // Returns six digits.
 pub fn code_of(sheet: [Puzzle]) -> Text {
@@ -21,23 +20,19 @@ fn description(puzzle: Puzzle) -> Text {
   for point, position in figure.positions { parts.push("point {letter(point)} {place(position)}") }
   for edge in figure.edges { parts.push("edge {ends(figure.segment(edge))}") }
   for mark in puzzle.drawing.marks { parts.push("mark {ends(mark)}") }
-  for square in figure.shapes.filter(shape => shape.kind is :square) {
-    parts.push("square {name(square.corners.sorted())}")
-  }
+  for square in figure.squares() { parts.push("square {spell(square.corners.sorted())}") }
 
   for given in chain.givens {
-    parts.push("given {name(figure.points_of(given))} {given.degrees()}")
+    parts.push("given {spell(figure.points_of(given))} {given.degrees()}")
   }
 
-  parts.push("x {name(figure.points_of(chain.target()))}")
+  parts.push("x {spell(figure.points_of(chain.target()))}")
   for at, step in wording.key_lines(chain, figure) {
     parts.push("step {at + 1} {step.working} {step.reason}")
   }
 
   parts.sorted().join("; ")
 }
-
-fn name(points: [Point]) -> Text { points.map(letter).join("") }
 
 fn ends(segment: Segment) -> Text { [segment.start, segment.end].map(place).sorted().join(" ") }
 

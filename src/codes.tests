@@ -1,5 +1,5 @@
 import random
-import ./angles { Angle }
+import ./angles { Angle, Point }
 import ./chains { Chain, Step }
 import ./drawings
 import ./facts { Fact, Syllabus }

@@ -60,9 +60,7 @@ fn fitting_scale(figure: Figure) -> F64 {
 fn marks_on(figure: Figure) -> List<Segment> {
   var marks = List<Segment>()
   for line in figure.lines() { marks += marks_along(line, figure) }
-  for square in figure.shapes.filter(shape => shape.kind is :square) {
-    marks += corner_mark(square, figure)
-  }
+  for square in figure.squares() { marks += corner_mark(square, figure) }
 
   marks
 }

@@ -132,6 +132,8 @@ pub fn Figure.has_same_ticks(self, side: Side, other: Side) -> Bool {
   ticks > 0 and @edges.any(edge => edge.joins(other) and edge.ticks == ticks)
 }
 
+pub fn Figure.squares(self) -> List<Shape> { @shapes.filter(shape => shape.kind is :square) }
+
 pub fn Figure.segment(self, edge: Edge) -> Segment {
   Segment { start: @positions[edge.from], end: @positions[edge.to] }
 }

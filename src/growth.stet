@@ -194,7 +194,7 @@ fn open_site(figure: Figure, edit rng: Rng) -> Site {
 
 // A triangle may also stand inside a square.
 fn triangle_site(figure: Figure, edit rng: Rng) -> Site {
-  squares = figure.shapes.filter(shape => shape.kind is :square)
+  squares = figure.squares()
   if rng.chance(0.3) and rng.choice(squares) is some(square) {
     at = rng.below(4)
     rays = figure.rays(square.corners[at])

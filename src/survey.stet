@@ -82,7 +82,7 @@ fn Survey.corner(self, a: Point, vertex: Point, b: Point) -> Angle {
 }
 
 fn Survey.add_squares(edit self) {
-  for square in @figure.shapes.filter(shape => shape.kind is :square) {
+  for square in @figure.squares() {
     [a, b, c, d] = square.corners else panic("a square has four corners")
     for angle in @corners_of(a, b, c, d) { @add(:square([a, b, c, d]), [angle], :degrees(90)) }
   }

@@ -8,8 +8,7 @@ import ./relations { Reason }
 
 // Says what the marks can't: which shapes are squares, and which lines are straight.
 pub fn question(figure: Figure) -> Text {
-  squares =
-    figure.shapes.filter(shape => shape.kind is :square).map(square => polygon_name(square.corners))
+  squares = figure.squares().map(square => polygon_name(square.corners))
   lines = figure.lines().filter(line => line.points.size > 2).map(line => path_name(line.points))
   "{description(squares, "square")}{description(lines, "straight line")}Find x."
 }
@@ -122,4 +121,4 @@ fn polygon_name(corners: [Point]) -> Text {
   "{letter(corners[first])}{path_name(corners[first + 1..] + corners[..first])}"
 }
 
-fn spell(points: [Point]) -> Text { points.map(letter).join("") }
+pub fn spell(points: [Point]) -> Text { points.map(letter).join("") }
