@@ -6,23 +6,15 @@ import ./facts { Fact, Syllabus }
 import ./figures { Figure }
 import ./plane
 import ./relations { Relation }
-import ./samples
+import ./samples { apex, base, beside_apex, outside }
 import ./search
-import ./solver { Solver }
 import ./survey
-
-// In the flag, these are ∠ACB, ∠BAC, ∠BCE and ∠CBD.
-const apex = Angle { vertex: 2, from: 250, to: 290 }
-const base = Angle { vertex: 0, from: 0, to: 70 }
-const beside_apex = Angle { vertex: 2, from: 290, to: 0 }
-const outside = Angle { vertex: 1, from: 0, to: 110 }
 
 // Returns a puzzle of two steps on the marked flag.
 fn puzzle(given: Angle, target: Angle, syllabus: Syllabus = Syllabus.everything()) -> Puzzle {
-  figure = samples.marked_flag()
-  chains = Solver(survey.relations_for_key(figure), syllabus).chains([given], 2)
+  chains = samples.flag_solver(syllabus).chains([given], 2)
   Puzzle {
-    drawing: drawings.draw(figure) else panic("the flag fits"),
+    drawing: drawings.draw(samples.marked_flag()) else panic("the flag fits"),
     chain: chains.first_where(chain => chain.target() == target) else panic("it takes two steps"),
     labels: [],
   }
@@ -72,7 +64,7 @@ test "the same puzzle has the same code, however it was drawn and whatever it pr
 fn other_keys(key: Chain, figure: Figure) -> List<Chain> {
   var keys = List<Chain>()
   for fact in Fact.all {
-    solver = Solver(survey.relations_for_key(figure), key.syllabus.without(fact))
+    solver = samples.key_solver(figure, key.syllabus.without(fact))
     if not key.givens.all(given => solver.angles.has(given)) { continue }
     keys += solver.chains(key.givens, key.steps.size)
       .filter(other => other.target() == key.target())

@@ -1,6 +1,7 @@
 import ./facts { Fact, Syllabus }
 import ./plans { Practice }
 import ./ramps { Ramp }
+import ./samples { FewSteps }
 
 fn plan_of(names: Str, steps: Str, count: Int, practiced: Str? = none) -> Plan {
   syllabus = Syllabus.read(names)
@@ -51,7 +52,6 @@ fn tallies(draft: Draft) -> List<List<Int>> {
   })
 }
 
-type FewSteps = Int where 2 <= it <= 6
 type Place = Int where 1 <= it <= 6
 
 test "no two keys are alike, on any ramp and after any swaps" (

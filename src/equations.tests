@@ -1,13 +1,8 @@
 import random
 import ./facts { Syllabus }
-import ./samples
+import ./samples { apex, base, outside }
 import ./solver { Solver }
 import ./survey
-
-// In the flag, these are ∠ACB, ∠BAC and ∠CBD.
-const apex = Angle { vertex: 2, from: 250, to: 290 }
-const base = Angle { vertex: 0, from: 0, to: 70 }
-const outside = Angle { vertex: 1, from: 0, to: 110 }
 
 fn flag_relations(names: Str) -> List<Relation> {
   syllabus = Syllabus.read(names)

@@ -1,18 +1,14 @@
 import ./drawings
-import ./facts { Syllabus }
 import ./samples
-import ./solver { Solver }
-import ./survey
 
 // Labels the first chain of this many steps from one given.
 fn labeled(figure: Figure, given: Angle, step_count: Int) -> List<Label> {
-  chains =
-    Solver(survey.relations_for_key(figure), Syllabus.everything()).chains([given], step_count)
+  chains = samples.key_solver(figure).chains([given], step_count)
   arrange(drawings.draw(figure) else panic("it fits"), chains[0])
 }
 
 test "the flag gets its given, its x, five letters and a step's number" {
-  labels = labeled(samples.marked_flag(), Angle { vertex: 2, from: 250, to: 290 }, 2)
+  labels = labeled(samples.marked_flag(), samples.apex, 2)
   expect labels.map(label => label.text) == ["40°", "x", "A", "B", "C", "D", "E", "1"]
 }
 

@@ -1,10 +1,16 @@
-// Figures that are drawn by hand, for the tests of several modules.
+// Figures that are drawn by hand, and what else the tests of several modules share.
 import random
 import vectors { vec2 }
+import ./angles { Angle }
 import ./facts { Syllabus }
 import ./figures { Figure }
 import ./growth
 import ./plane
+import ./solver { Solver }
+import ./survey
+
+// Puzzles this short are quick to find.
+pub type FewSteps = Int where 2 <= it <= 6
 
 // The square ABCD, with the equilateral triangle DCE on top of it.
 pub fn house() -> Figure {
@@ -35,11 +41,26 @@ pub fn flag() -> Figure {
   figure
 }
 
+// In the flag, these are ∠ACB, ∠BAC, ∠BCE and ∠CBD.
+pub const apex = Angle { vertex: 2, from: 250, to: 290 }
+pub const base = Angle { vertex: 0, from: 0, to: 70 }
+pub const beside_apex = Angle { vertex: 2, from: 290, to: 0 }
+pub const outside = Angle { vertex: 1, from: 0, to: 110 }
+
 pub fn marked_flag() -> Figure {
   var figure = flag()
   figure.mark_equal((0, 2), (1, 2))
   figure.mark_parallel((0, 1), (2, 4))
   figure
+}
+
+// Returns a solver that finds the steps that a key could have.
+pub fn key_solver(figure: Figure, syllabus: Syllabus = Syllabus.everything()) -> Solver {
+  Solver(survey.relations_for_key(figure), syllabus)
+}
+
+pub fn flag_solver(syllabus: Syllabus = Syllabus.everything()) -> Solver {
+  key_solver(marked_flag(), syllabus)
 }
 
 // A figure that has had twenty tries at growing.

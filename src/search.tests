@@ -1,6 +1,5 @@
 import ./puzzles { Numbers }
-
-type FewSteps = Int where 2 <= it <= 6
+import ./samples { FewSteps }
 
 test "a puzzle has a few givens, none of them spare, and no shortcut" (
   seed: Int,
@@ -9,7 +8,7 @@ test "a puzzle has a few givens, none of them spare, and no shortcut" (
   var rng = random.new(seed)
   puzzle =
     find_puzzle(Syllabus.everything(), step_count, edit rng) else panic("every seed has a puzzle")
-  solver = Solver(survey.relations_for_key(puzzle.drawing.figure), Syllabus.everything())
+  solver = samples.key_solver(puzzle.drawing.figure)
   givens = puzzle.chain.givens
   expect 1 <= givens.size <= 5
   expect puzzle.chain.steps.size == step_count and not solver.has_shortcut(puzzle.chain)

@@ -1,17 +1,8 @@
 import random
-import ./samples
-import ./survey
-
-// In the flag, these are ∠ACB and ∠BCE.
-const apex = Angle { vertex: 2, from: 250, to: 290 }
-const beside_apex = Angle { vertex: 2, from: 290, to: 0 }
-
-fn flag_solver(syllabus: Syllabus) -> Solver {
-  Solver(survey.relations_for_key(samples.marked_flag()), syllabus)
-}
+import ./samples { apex, beside_apex, flag_solver }
 
 test "the flag's apex leads to the angle beside it in two steps" {
-  solver = flag_solver(Syllabus.everything())
+  solver = flag_solver()
   chains = solver.chains([apex], 2).filter(chain => chain.target() == beside_apex)
   expect chains.size == 1
   expect chains[0].steps.map(step => step.relation.reason.facts())
@@ -24,7 +15,7 @@ test "without alternate angles it goes the long way around" {
   chains = solver.chains([apex], 3).filter(chain => chain.target() == beside_apex)
   expect chains.size == 1
   expect not solver.has_shortcut(chains[0])
-  expect flag_solver(Syllabus.everything()).has_shortcut(chains[0])
+  expect flag_solver().has_shortcut(chains[0])
 }
 
 test "an apex gives no base angle without the triangle's sum" {
@@ -33,9 +24,7 @@ test "an apex gives no base angle without the triangle's sum" {
 }
 
 test "a way round a fact counts only if it's within the limit" {
-  chain = flag_solver(Syllabus.everything())
-      .chains([apex], 2)
-      .first_where(chain => chain.target() == beside_apex)
+  chain = flag_solver().chains([apex], 2).first_where(chain => chain.target() == beside_apex)
     else panic("it takes two steps")
   solver = flag_solver(Syllabus { facts: [:line, :triangle, :isosceles, :cointerior] })
   expect solver.has_way_within(3, chain) and not solver.has_way_within(2, chain)
@@ -80,8 +69,7 @@ test "the search for shortcuts agrees with a slow model" {
   // Shortcuts are rare, so it takes many figures to meet some.
   for seed in 0..600 {
     var rng = random.new(seed)
-    figure = samples.overgrown(seed, Syllabus.everything())
-    solver = Solver(survey.relations_for_key(figure), Syllabus.everything())
+    solver = samples.key_solver(samples.overgrown(seed, Syllabus.everything()))
     step_count = 3 + seed % 3
     for chain in solver.chains(rng.sample(solver.angles, 3), step_count) {
       is_nearer = angles_within(step_count - 1, solver, chain.givens).has(chain.target())
@@ -135,8 +123,7 @@ test "the search for shortcuts agrees with working backward, on long chains" {
   var verdicts = Set<Bool>()
   for seed in 0..600 {
     var rng = random.new(seed)
-    figure = samples.overgrown(seed, Syllabus.everything())
-    solver = Solver(survey.relations_for_key(figure), Syllabus.everything())
+    solver = samples.key_solver(samples.overgrown(seed, Syllabus.everything()))
     for chain in solver.chains(rng.sample(solver.angles, 4), 6 + seed % 4) {
       is_nearer = solver.has_shortcut_backward(chain)
       expect solver.has_shortcut(chain) == is_nearer

@@ -1,7 +1,5 @@
 import ./facts { Syllabus }
 import ./samples
-import ./solver { Solver }
-import ./survey
 
 expect question(samples.house()) == "ABCD is a square. Find x."
 expect question(samples.flag()) == "ABD is a straight line. Find x."
@@ -13,13 +11,9 @@ expect polygon_name([4, 2, 1, 5]) == "BCEF"
 expect comparison((6, 1), "=", (6, 0)) == "AH = BH"
 
 test "the key gives the working and a reason for each step" {
-  flag = samples.marked_flag()
-  solver = Solver(survey.relations_for_key(flag), Syllabus {
-    facts: [:line, :triangle, :isosceles, :cointerior],
-  })
-
-  chains = solver.chains([Angle { vertex: 2, from: 250, to: 290 }], 3)
-  expect explain(chains[0], flag).plain_text(7) == """
+  solver = samples.flag_solver(Syllabus { facts: [:line, :triangle, :isosceles, :cointerior] })
+  chains = solver.chains([samples.apex], 3)
+  expect explain(chains[0], samples.marked_flag()).plain_text(7) == """
     Puzzle 7: x = 70°
     Given ∠ACB = 40°.
      1. ∠ABC = (180° − 40°) ÷ 2 = 70°
