@@ -18,54 +18,47 @@ test "a puzzle has a few givens, none of them spare, and no shortcut" (
   }
 }
 
-// Two steps find the 81° in an arrowhead, a third its reflex 360° − 163°, and the fourth
-// x = 360° − 197° − 81° − 51°.
-test "a puzzle that a concave quadrilateral solves in four steps isn't set for seven" {
-  var rng = random.stream(23, 2)
-  puzzle = find_puzzle(Syllabus.everything(), 7, edit rng) else panic("every seed has a puzzle")
-  expect puzzle.numbers() != Numbers { givens: [51, 99, 163], answer: 31 }
-}
+test "a puzzle that was once set with a shortcut or a spare given isn't set again" {
+  (seed, stream, step_count, names, once_set) = each(
+    // A concave quadrilateral solves this in four steps. Two find the 81° in an arrowhead, a third
+    // its reflex 360° − 163°, and the fourth x = 360° − 197° − 81° − 51°.
+    (23, 2, 7, "all", Numbers { givens: [51, 99, 163], answer: 31 }),
 
-test "a puzzle isn't set if a given cancels in its key" {
-  (seed, number, step_count, names, once_set) = each(
+    // In these, a given cancels in the key.
     (33, 4, 6, "all", Numbers { givens: [93], answer: 120 }),
     (0, 0, 3, "triangle,exterior,equilateral,square", Numbers { givens: [32], answer: 60 }),
     (582091024, 4, 6, "all", Numbers { givens: [22, 53], answer: 38 }),
-  )
 
-  var rng = random.stream(seed, number)
-  syllabus = Syllabus.read(names)
-  puzzle = find_puzzle(syllabus, step_count, edit rng) else panic("these facts have a puzzle")
-  expect puzzle.numbers() != once_set
-}
+    // The key has x = 360° − 30° − 111° − 30° − 150°, where nothing cancels, but a longer way does
+    // without a given.
+    (
+      2,
+      0,
+      3,
+      "point,vertical,alternate,corresponding",
+      Numbers { givens: [30, 111, 150], answer: 39 },
+    ),
 
-// The key has x = 360° − 30° − 111° − 30° − 150°, where nothing cancels.
-test "a puzzle isn't set if a longer way than its key does without a given" {
-  var rng = random.stream(2, 0)
-  syllabus = Syllabus { facts: [:point, :vertical, :alternate, :corresponding] }
-  puzzle = find_puzzle(syllabus, 3, edit rng) else panic("these facts have a puzzle")
-  expect puzzle.numbers() != Numbers { givens: [30, 111, 150], answer: 39 }
-}
-
-// In the first, x is half of a square's corner, which is an exterior angle of an isosceles
-// triangle. In the second, the 88° and the 92° are in a parallelogram, so their sum is known.
-test "a puzzle isn't set if simultaneous equations do without a given" {
-  (seed, step_count, names, once_set) = each(
+    // In these, simultaneous equations do without a given. In the first, x is half of a square's
+    // corner, which is an exterior angle of an isosceles triangle. In the second, the 88° and the
+    // 92° are in a parallelogram, so their sum is known.
     (
       354671621,
+      0,
       4,
       "point,adjacent,triangle,exterior,isosceles,square,cointerior",
       Numbers { givens: [135], answer: 45 },
     ),
     (
       68,
+      0,
       3,
       "alternate,isosceles,quadrilateral,corresponding",
       Numbers { givens: [77, 88, 92], answer: 103 },
     ),
   )
 
-  var rng = random.stream(seed, 0)
+  var rng = random.stream(seed, stream)
   puzzle =
     find_puzzle(Syllabus.read(names), step_count, edit rng) else panic("these facts have a puzzle")
   expect puzzle.numbers() != once_set
