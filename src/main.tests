@@ -1,8 +1,9 @@
 // These tests run the real main on a simulated machine.
 import server/scenarios { CommandResult, main_host, read_file, run_command, write_file }
-import ./marker { Request, Turn }
+import ./marker { Request }
 import ./pages { Printout }
 import ./paper { Line, between }
+import ./samples { every_name }
 
 fn with_tool(scene: fn()) { scenarios.run(main, autostart: false, scene) }
 
@@ -41,8 +42,7 @@ fn printout_named(prefix: Str, folder: Str) -> Printout {
 
 test "the usual sheet has six puzzles of four steps, each with its own key" with scenarios {
   with_tool(() => {
-    names = facts.Fact.all.map(fact => "{fact.name}")
-    marker.mark(saved(2027, ""), Request { facts: names, step_count: 4, puzzle_count: 6 })
+    marker.mark(saved(2027, ""), Request { facts: every_name(), steps: [4; 6] })
   })
 }
 
@@ -50,7 +50,11 @@ test "a sheet of any size has the facts and the steps that were asked for" with 
   puzzle_count = each(1, 2, 3, 11)
   with_tool(() => {
     printout = saved(8, "--facts line,triangle,isosceles --steps 3 --count {puzzle_count}")
-    request = Request { facts: ["line", "triangle", "isosceles"], step_count: 3, puzzle_count }
+    request = Request {
+      facts: ["line", "triangle", "isosceles"],
+      steps: List.filled(puzzle_count, 3),
+    }
+
     marker.mark(printout, request)
   })
 }
@@ -59,11 +63,7 @@ test "a sheet of any size has the facts and the steps that were asked for" with 
 test "no puzzle comes twice, even when the facts favor one" with scenarios {
   with_tool(() => {
     printout = saved(1, "--facts square,triangle --steps 2 --count 12")
-    marker.mark(printout, Request {
-      facts: ["square", "triangle"],
-      step_count: 2,
-      puzzle_count: 12,
-    })
+    marker.mark(printout, Request { facts: ["square", "triangle"], steps: [2; 12] })
   })
 }
 
@@ -72,11 +72,7 @@ test "no puzzle comes twice, whichever fixed angles the facts favor" with scenar
   names = [each("square", "equilateral"), each("triangle", "exterior", "quadrilateral"), "vertical"]
   with_tool(() => {
     printout = saved(3, "--facts {names.join(",")} --steps 2")
-    marker.mark(printout, Request {
-      facts: names.map(name => "{name}"),
-      step_count: 2,
-      puzzle_count: 6,
-    })
+    marker.mark(printout, Request { facts: names.map(name => "{name}"), steps: [2; 6] })
   })
 }
 
@@ -107,7 +103,7 @@ test "a sheet repeats a kind of key, and doesn't give up, once it has them all" 
   set_time_limit(120s)
   with_tool(() => {
     printout = saved(2, "--steps 2 --count 12 --facts line,triangle")
-    marker.mark(printout, Request { facts: ["line", "triangle"], step_count: 2, puzzle_count: 12 })
+    marker.mark(printout, Request { facts: ["line", "triangle"], steps: [2; 12] })
     expect marker.count_unlike_keys(printout) == 3
   })
 }
@@ -131,16 +127,14 @@ test "a larger --count only adds puzzles" with scenarios {
   })
 }
 
-fn every_name() -> List<Text> { facts.Fact.all.map(fact => "{fact.name}") }
-
 test "a ramp gives each puzzle its own steps" with scenarios {
   ramps: List<List<Int>> = [[2, 3, 3, 4, 4, 5], [2, 3, 5], [2]]
-  turns = ramps[each(0..3)].map(step_count => Turn { step_count })
+  steps = ramps[each(0..3)]
   with_tool(() => {
-    printout = saved(21, "--steps 2-5 --count {turns.size}")
-    marker.mark_turns(printout, every_name(), turns)
+    printout = saved(21, "--steps 2-5 --count {steps.size}")
+    marker.mark(printout, Request { facts: every_name(), steps })
     expect printout.plain_key.ends_with(
-      "\nchase --seed 21 --steps 2-5 --count {turns.size} --facts all\n"
+      "\nchase --seed 21 --steps 2-5 --count {steps.size} --facts all\n"
     )
   })
 }
@@ -163,23 +157,15 @@ test "a ramp that outgrows its facts names the puzzle, and saves nothing" with s
   })
 }
 
-fn lesson(step_counts: [Int], names: Str) -> List<Turn> {
-  practiced = names.words().list()
-  List.filled_by(step_counts.size, at => Turn {
-    step_count: step_counts[at],
-    practiced: practiced[at],
-  })
-}
-
 test "a lesson's sheet takes its facts in turn, and is saved like any other" with scenarios {
   set_time_limit(120s)
   with_tool(() => {
     first = saved(21, "--steps 2-5 --practice alternate,cointerior")
-    marker.mark_turns(
-      first,
-      every_name(),
-      lesson([2, 3, 3, 4, 4, 5], "alternate cointerior ".repeat(3)),
-    )
+    marker.mark(first, Request {
+      facts: every_name(),
+      steps: [2, 3, 3, 4, 4, 5],
+      practice: ["alternate", "cointerior"],
+    })
 
     in_full = "--steps 2-5 --count 6 --facts all --practice alternate,cointerior"
     expect first.plain_key.ends_with("\nchase --seed 21 {in_full}\n")
@@ -194,7 +180,11 @@ test "facts that the usual sheet seldom cites can be practiced" with scenarios {
   set_time_limit(120s)
   with_tool(() => {
     printout = saved(22, "--practice quadrilateral,vertical")
-    marker.mark_turns(printout, every_name(), lesson([4; 6], "quadrilateral vertical ".repeat(3)))
+    marker.mark(printout, Request {
+      facts: every_name(),
+      steps: [4; 6],
+      practice: ["quadrilateral", "vertical"],
+    })
   })
 }
 
@@ -207,7 +197,13 @@ test "a name that comes twice gets two turns, and all means each permitted fact"
 
   with_tool(() => {
     printout = saved(3, "--facts isosceles,triangle,line -s 3 -n 4 --practice {list}")
-    marker.mark_turns(printout, ["line", "triangle", "isosceles"], lesson([3; 4], names))
+    practice = names.words().map(name => "{name}")
+    marker.mark(printout, Request {
+      facts: ["line", "triangle", "isosceles"],
+      steps: [3; 4],
+      practice,
+    })
+
     expect printout.plain_key.ends_with(" --facts line,triangle,isosceles --practice {list}\n")
   })
 }
@@ -217,7 +213,7 @@ test "six puzzles on any one fact all need it, and no two keys are alike" with s
   name = each(facts.Fact.all).name
   with_tool(() => {
     printout = saved(4, "--steps 3 --practice {name}")
-    marker.mark_turns(printout, every_name(), lesson([3; 6], "{name} ".repeat(6)))
+    marker.mark(printout, Request { facts: every_name(), steps: [3; 6], practice: [name] })
     expect marker.count_unlike_keys(printout) == 6
   })
 }
@@ -227,7 +223,12 @@ test "a practice sheet uses each kind of key that there is, and then repeats the
   set_time_limit(120s)
   with_tool(() => {
     printout = saved(4, "--steps 2 --facts line,triangle --practice line")
-    marker.mark_turns(printout, ["line", "triangle"], lesson([2; 6], "line ".repeat(6)))
+    marker.mark(printout, Request {
+      facts: ["line", "triangle"],
+      steps: [2; 6],
+      practice: ["line"],
+    })
+
     expect marker.count_unlike_keys(printout) == 2
   })
 }
@@ -332,11 +333,11 @@ test "a swapped lesson keeps the other puzzles, and is saved beside the old one"
     second = swapped(21, options, "3,5")
     expect changes(first, second) == [3, 5] and second.code() != first.code()
     expect printout_of(21) == first
-    marker.mark_turns(
-      second,
-      every_name(),
-      lesson([2, 3, 3, 4, 4, 5], "alternate cointerior ".repeat(3)),
-    )
+    marker.mark(second, Request {
+      facts: every_name(),
+      steps: [2, 3, 3, 4, 4, 5],
+      practice: ["alternate", "cointerior"],
+    })
 
     in_full = "--steps 2-5 --count 6 --facts all --practice alternate,cointerior"
     expect second.plain_key.ends_with("\nchase --seed 21 {in_full} --swap 3,5\n")
@@ -365,7 +366,7 @@ test "each number that's added changes that puzzle alone, and brings none back" 
 
 test "a sheet's only puzzle can be swapped twice" with scenarios {
   with_tool(() => {
-    request = Request { facts: every_name(), step_count: 4, puzzle_count: 1 }
+    request = Request { facts: every_name(), steps: [4] }
     marker.mark(swapped(2027, "--count 1", "1,1"), request)
   })
 }
@@ -423,13 +424,8 @@ test "the next seed has none of this one's puzzles" with scenarios {
 
 test "sheets that once had a given that cancels get full marks, in one folder" with scenarios {
   with_tool(() => {
-    names = facts.Fact.all.map(fact => "{fact.name}")
     for seed in [33, 582091024] {
-      marker.mark(saved(seed, "--steps 6"), Request {
-        facts: names,
-        step_count: 6,
-        puzzle_count: 6,
-      })
+      marker.mark(saved(seed, "--steps 6"), Request { facts: every_name(), steps: [6; 6] })
     }
   })
 }
@@ -667,7 +663,7 @@ test "the advice on printing a key leads to the worksheet's own key" with scenar
       plain_key: run_command("{foot} --print text").stdout,
     }
 
-    marker.mark(printout, Request { facts: ["line", "triangle"], step_count: 3, puzzle_count: 2 })
+    marker.mark(printout, Request { facts: ["line", "triangle"], steps: [3; 2] })
   })
 }
 

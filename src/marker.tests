@@ -6,36 +6,32 @@ import ./paper { Corner, Paper, between, heading, opposite }
 import ./pupil { Pupil }
 import ./textbook { Link }
 
-// What the teacher asked for. The facts go by their names on the command line.
-pub data Request { facts: List<Text>, step_count: Int, puzzle_count: Int }
+// What the teacher asked for. Facts go by their names on the command line.
+pub data Request {
+  facts: List<Text>,
+  steps: List<Int>,           // one number for each puzzle
+  practice: List<Text> = [],  // the puzzles take these in turn
+}
 
 // Checks every puzzle of a printout, and returns the name of each fact that its key cites.
 pub fn mark(printout: Printout, request: Request) -> ignorable List<Text> {
-  turns = List.filled(request.puzzle_count, Turn { step_count: request.step_count })
-  mark_turns(printout, request.facts, turns)
-}
-
-// What one puzzle should be like.
-pub data Turn { step_count: Int, practiced: Text? = none }
-
-// Marks a sheet whose puzzles aren't all asked to be the same.
-pub fn mark_turns(printout: Printout, facts: [Text], turns: [Turn]) -> ignorable List<Text> {
+  Request { facts, steps, practice } = request
   puzzles = printout.puzzles()
-  expect puzzles.size == turns.size
+  expect puzzles.size == steps.size
   expect Set.of(puzzles.map(puzzle => measurements(puzzle.figure))).size == puzzles.size
 
   var cited = List<Text>()
   for at, puzzle in puzzles {
-    turn = turns[at]
-    expect puzzle.steps.size == turn.step_count
+    practiced: Text? = if practice.is_empty() { none } else { practice[at % practice.size] }
+    expect puzzle.steps.size == steps[at]
     expect puzzle.figure.unreadable() == [] and puzzle.key_figure.unreadable() == []
     inspector.inspect(puzzle, facts)
 
     squares = puzzle.called("square").map(name => puzzle.figure.points_named(name))
     links = textbook.links_in(puzzle.figure, squares)
-    cited += mark_key(puzzle, links, turn.practiced)
-    mark_difficulty(puzzle.figure, Pupil(links, facts), turn.step_count)
-    if turn.practiced is some(fact) {
+    cited += mark_key(puzzle, links, practiced)
+    mark_difficulty(puzzle.figure, Pupil(links, facts), steps[at])
+    if practiced is some(fact) {
       mark_need(puzzle, Pupil(links, facts.filter(other => other != fact)))
     }
   }

@@ -2,7 +2,7 @@
 import random
 import vectors { vec2 }
 import ./angles { Angle }
-import ./facts { Syllabus }
+import ./facts { Fact, Syllabus }
 import ./figures { Figure }
 import ./growth
 import ./plane
@@ -11,6 +11,8 @@ import ./survey
 
 // Puzzles this short are quick to find.
 pub type FewSteps = Int where 2 <= it <= 6
+
+pub fn every_name() -> List<Text> { Fact.all.map(fact => "{fact.name}") }
 
 // The square ABCD, with the equilateral triangle DCE on top of it.
 pub fn house() -> Figure {

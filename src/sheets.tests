@@ -1,9 +1,10 @@
 import random
 import ./facts { Fact, Syllabus }
-import ./marker { Turn }
+import ./marker { Request }
 import ./pages { Printout }
 import ./paper
 import ./ramps { StepCount }
+import ./samples
 import ./search
 
 fn sheet_of(count: Size) -> Sheet {
@@ -83,8 +84,9 @@ fn marked(
   puzzle = search.find_puzzle(syllabus, step_count, edit rng, practiced)
     else panic("these facts have a puzzle")
   names = syllabus.facts.map(fact => "{fact.name}")
-  turn = Turn { step_count, practiced: practiced.map(fact => "{fact.name}") }
-  marker.mark_turns(printout_of([puzzle]), names, [turn])
+  var request = Request { facts: names, steps: [step_count] }
+  if practiced is some(fact) { request.practice = [fact.name] }
+  marker.mark(printout_of([puzzle]), request)
 }
 
 test "printed keys of every length get full marks, and use every fact between them" {
@@ -121,8 +123,8 @@ test "a way round the practiced fact counts, even by a straight or a reflex angl
   var rng = random.stream(5, 0)
   puzzle =
     search.find_puzzle(Syllabus.everything(), 5, edit rng, :cointerior) else panic("there is one")
-  turn = Turn { step_count: 5, practiced: "cointerior" }
-  marker.mark_turns(printout_of([puzzle]), Fact.all.map(fact => "{fact.name}"), [turn])
+  request = Request { facts: samples.every_name(), steps: [5], practice: ["cointerior"] }
+  marker.mark(printout_of([puzzle]), request)
 }
 
 // With so few facts, a reflex angle is often the quick way past a point.
