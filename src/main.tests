@@ -7,32 +7,30 @@ import ./samples { every_name }
 
 fn with_tool(scene: fn()) { scenarios.run(main, autostart: false, scene) }
 
-// Runs the command with this seed and these options, and returns what it saved.
-fn saved(seed: Seed, options: Str, folder: Str = "sheets", stderr: Str = "") -> Printout {
-  saved_as("{seed}", "--seed {seed} {options}", folder, stderr)
-}
+// Runs the command with --out, expects it to succeed, and returns the three files that it saved.
+fn save_sheet(
+  seed: Int,
+  options: Str = "",
+  swaps: Str? = none,
+  folder: Str = "sheets",
+  stderr: Str = "",
+) -> Printout {
+  var command = "--out {folder} --seed {seed} {options}", prefix = "{seed}"
+  if swaps is some(list) {
+    command += " --swap {list}"
+    prefix += "-swap-{list.replace(",", "-")}"
+  }
 
-// The same, with a list of puzzles to swap.
-fn swapped(seed: Seed, options: Str, list: Str) -> Printout {
-  saved_as(
-    "{seed}-swap-{list.replace(",", "-")}",
-    "--seed {seed} {options} --swap {list}",
-    "sheets",
-  )
-}
-
-fn saved_as(prefix: Str, options: Str, folder: Str, stderr: Str = "") -> Printout {
-  expect run_command("--out {folder} {options}") == CommandResult {
+  expect run_command(command) == CommandResult {
     stdout: "Saved {prefix}-worksheet.svg, {prefix}-key.svg and {prefix}-key.txt.\n",
     stderr,
   }
 
-  printout_named(prefix, folder)
+  read_back(prefix, folder)
 }
 
-fn printout_of(seed: Seed) -> Printout { printout_named("{seed}", "sheets") }
-
-fn printout_named(prefix: Str, folder: Str) -> Printout {
+// Returns the three files whose names begin with this prefix, without running anything.
+fn read_back(prefix: Str, folder: Str = "sheets") -> Printout {
   Printout {
     worksheet: read_file("{folder}/{prefix}-worksheet.svg") else panic("it was saved"),
     illustrated_key: read_file("{folder}/{prefix}-key.svg") else panic("it was saved"),
@@ -40,16 +38,29 @@ fn printout_named(prefix: Str, folder: Str) -> Printout {
   }
 }
 
+// What the command does when this file is in the way of a save.
+fn refusal_to_replace(name: Str) -> CommandResult {
+  CommandResult {
+    exit_code: 3,
+    stderr: "chase: {name.trim_prefix("sheets/")} is already there and differs, so nothing was saved. Try another folder or seed.\n",
+  }
+}
+
+// The line about the facts to practice that a sheet is too short for.
+fn no_turn(names: Str, count: Int) -> Text {
+  "chase: this sheet has no turn for {names}. With --count {count}, every listed fact gets one.\n"
+}
+
 test "the usual sheet has six puzzles of four steps, each with its own key" with scenarios {
   with_tool(() => {
-    marker.mark(saved(2027, ""), Request { facts: every_name(), steps: [4; 6] })
+    marker.mark(save_sheet(2027), Request { facts: every_name(), steps: [4; 6] })
   })
 }
 
 test "a sheet of any size has the facts and the steps that were asked for" with scenarios {
   puzzle_count = each(1, 2, 3, 11)
   with_tool(() => {
-    printout = saved(8, "--facts line,triangle,isosceles --steps 3 --count {puzzle_count}")
+    printout = save_sheet(8, "--facts line,triangle,isosceles --steps 3 --count {puzzle_count}")
     request = Request {
       facts: ["line", "triangle", "isosceles"],
       steps: List.filled(puzzle_count, 3),
@@ -62,7 +73,7 @@ test "a sheet of any size has the facts and the steps that were asked for" with 
 // The best puzzle with these facts is a square and its diagonal. It once came third and fourth.
 test "no puzzle comes twice, even when the facts favor one" with scenarios {
   with_tool(() => {
-    printout = saved(1, "--facts square,triangle --steps 2 --count 12")
+    printout = save_sheet(1, "--facts square,triangle --steps 2 --count 12")
     marker.mark(printout, Request { facts: ["square", "triangle"], steps: [2; 12] })
   })
 }
@@ -71,7 +82,7 @@ test "no puzzle comes twice, whichever fixed angles the facts favor" with scenar
   set_time_limit(120s)
   names = [each("square", "equilateral"), each("triangle", "exterior", "quadrilateral"), "vertical"]
   with_tool(() => {
-    printout = saved(3, "--facts {names.join(",")} --steps 2")
+    printout = save_sheet(3, "--facts {names.join(",")} --steps 2")
     marker.mark(printout, Request { facts: names.map(name => "{name}"), steps: [2; 6] })
   })
 }
@@ -88,7 +99,7 @@ test "the usual sheet has six different figures" with scenarios {
   seed = each(1, 2, 3)
   with_tool(() => {
     var outlines = List<List<Line>>()
-    for puzzle in saved(seed, "").puzzles() { outlines.push_unique(puzzle.figure.edges) }
+    for puzzle in save_sheet(seed).puzzles() { outlines.push_unique(puzzle.figure.edges) }
     expect outlines.size == 6
   })
 }
@@ -96,13 +107,13 @@ test "the usual sheet has six different figures" with scenarios {
 test "a puzzle doesn't come again with other numbers, or its steps in another order"
     with scenarios {
   seed = each(21, 0)
-  with_tool(() => { expect marker.count_unlike_keys(saved(seed, "")) == 6 })
+  with_tool(() => { expect marker.count_unlike_keys(save_sheet(seed)) == 6 })
 }
 
 test "a sheet repeats a kind of key, and doesn't give up, once it has them all" with scenarios {
   set_time_limit(120s)
   with_tool(() => {
-    printout = saved(2, "--steps 2 --count 12 --facts line,triangle")
+    printout = save_sheet(2, "--steps 2 --count 12 --facts line,triangle")
     marker.mark(printout, Request { facts: ["line", "triangle"], steps: [2; 12] })
     expect marker.count_unlike_keys(printout) == 3
   })
@@ -113,7 +124,7 @@ test "a larger --count only adds puzzles" with scenarios {
   options =
     each("--steps 3", "--facts square,triangle --steps 2", "--steps 3 --practice line,alternate")
   with_tool(() => {
-    longest = saved(1, "{options} --count 7").puzzles()
+    longest = save_sheet(1, "{options} --count 7").puzzles()
     for count in [1, 4, 6] {
       stderr = if count == 1 and options.contains("practice") {
         no_turn("alternate", 2)
@@ -121,7 +132,8 @@ test "a larger --count only adds puzzles" with scenarios {
         ""
       }
 
-      expect saved(1, "{options} --count {count}", "first-{count}", stderr).puzzles()
+      expect save_sheet(1, "{options} --count {count}", folder: "first-{count}", stderr: stderr)
+          .puzzles()
         == longest[..count]
     }
   })
@@ -131,7 +143,7 @@ test "a ramp gives each puzzle its own steps" with scenarios {
   ramps: List<List<Int>> = [[2, 3, 3, 4, 4, 5], [2, 3, 5], [2]]
   steps = ramps[each(0..3)]
   with_tool(() => {
-    printout = saved(21, "--steps 2-5 --count {steps.size}")
+    printout = save_sheet(21, "--steps 2-5 --count {steps.size}")
     marker.mark(printout, Request { facts: every_name(), steps })
     expect printout.plain_key.ends_with(
       "\nchase --seed 21 --steps 2-5 --count {steps.size} --facts all\n"
@@ -141,7 +153,7 @@ test "a ramp gives each puzzle its own steps" with scenarios {
 
 test "4-4 is just 4" with scenarios {
   with_tool(() => {
-    expect saved(21, "-n 2 --steps 4-4") == saved(21, "-n 2", "usual")
+    expect save_sheet(21, "-n 2 --steps 4-4") == save_sheet(21, "-n 2", folder: "usual")
   })
 }
 
@@ -160,7 +172,7 @@ test "a ramp that outgrows its facts names the puzzle, and saves nothing" with s
 test "a lesson's sheet takes its facts in turn, and is saved like any other" with scenarios {
   set_time_limit(120s)
   with_tool(() => {
-    first = saved(21, "--steps 2-5 --practice alternate,cointerior")
+    first = save_sheet(21, "--steps 2-5 --practice alternate,cointerior")
     marker.mark(first, Request {
       facts: every_name(),
       steps: [2, 3, 3, 4, 4, 5],
@@ -169,17 +181,17 @@ test "a lesson's sheet takes its facts in turn, and is saved like any other" wit
 
     in_full = "--steps 2-5 --count 6 --facts all --practice alternate,cointerior"
     expect first.plain_key.ends_with("\nchase --seed 21 {in_full}\n")
-    expect saved(21, in_full) == first
+    expect save_sheet(21, in_full) == first
     expect run_command("--seed 21 --steps 2-5 --practice cointerior,alternate --out sheets")
-      == refusal("21-worksheet.svg")
-    expect printout_of(21) == first
+      == refusal_to_replace("21-worksheet.svg")
+    expect read_back("21") == first
   })
 }
 
 test "facts that the usual sheet seldom cites can be practiced" with scenarios {
   set_time_limit(120s)
   with_tool(() => {
-    printout = saved(22, "--practice quadrilateral,vertical")
+    printout = save_sheet(22, "--practice quadrilateral,vertical")
     marker.mark(printout, Request {
       facts: every_name(),
       steps: [4; 6],
@@ -196,7 +208,7 @@ test "a name that comes twice gets two turns, and all means each permitted fact"
   )
 
   with_tool(() => {
-    printout = saved(3, "--facts isosceles,triangle,line -s 3 -n 4 --practice {list}")
+    printout = save_sheet(3, "--facts isosceles,triangle,line -s 3 -n 4 --practice {list}")
     practice = names.words().map(name => "{name}")
     marker.mark(printout, Request {
       facts: ["line", "triangle", "isosceles"],
@@ -212,7 +224,7 @@ test "six puzzles on any one fact all need it, and no two keys are alike" with s
   set_time_limit(120s)
   name = each(facts.Fact.all).name
   with_tool(() => {
-    printout = saved(4, "--steps 3 --practice {name}")
+    printout = save_sheet(4, "--steps 3 --practice {name}")
     marker.mark(printout, Request { facts: every_name(), steps: [3; 6], practice: [name] })
     expect marker.count_unlike_keys(printout) == 6
   })
@@ -222,7 +234,7 @@ test "six puzzles on any one fact all need it, and no two keys are alike" with s
 test "a practice sheet uses each kind of key that there is, and then repeats them" with scenarios {
   set_time_limit(120s)
   with_tool(() => {
-    printout = saved(4, "--steps 2 --facts line,triangle --practice line")
+    printout = save_sheet(4, "--steps 2 --facts line,triangle --practice line")
     marker.mark(printout, Request {
       facts: ["line", "triangle"],
       steps: [2; 6],
@@ -231,10 +243,6 @@ test "a practice sheet uses each kind of key that there is, and then repeats the
 
     expect marker.count_unlike_keys(printout) == 2
   })
-}
-
-fn no_turn(names: Str, count: Int) -> Text {
-  "chase: this sheet has no turn for {names}. With --count {count}, every listed fact gets one.\n"
 }
 
 test "facts that get no turn are named, and the sheet is still saved" with scenarios {
@@ -249,7 +257,7 @@ test "facts that get no turn are named, and the sheet is still saved" with scena
   with_tool(() => {
     expect run_command("--seed 1 {options} --out sheets")
       == CommandResult { stdout: "Saved 1-worksheet.svg, 1-key.svg and 1-key.txt.\n", stderr }
-    expect printout_of(1).puzzles().size > 0
+    expect read_back("1").puzzles().size > 0
   })
 }
 
@@ -282,7 +290,7 @@ test "facts that get no turn are named whenever a sheet is made, and only then" 
     }
 
     write_file("sheets/5-key.txt", "mine")
-    expect run_command("{options} --out sheets") == refusal("5-key.txt")
+    expect run_command("{options} --out sheets") == refusal_to_replace("5-key.txt")
     expect run_command("{options} --list-facts").stderr == ""
   })
 }
@@ -329,10 +337,10 @@ test "a swapped lesson keeps the other puzzles, and is saved beside the old one"
   set_time_limit(120s)
   with_tool(() => {
     options = "--steps 2-5 --practice alternate,cointerior"
-    first = saved(21, options)
-    second = swapped(21, options, "3,5")
+    first = save_sheet(21, options)
+    second = save_sheet(21, options, swaps: "3,5")
     expect changes(first, second) == [3, 5] and second.code() != first.code()
-    expect printout_of(21) == first
+    expect read_back("21") == first
     marker.mark(second, Request {
       facts: every_name(),
       steps: [2, 3, 3, 4, 4, 5],
@@ -341,8 +349,9 @@ test "a swapped lesson keeps the other puzzles, and is saved beside the old one"
 
     in_full = "--steps 2-5 --count 6 --facts all --practice alternate,cointerior"
     expect second.plain_key.ends_with("\nchase --seed 21 {in_full} --swap 3,5\n")
-    expect swapped(21, in_full, "3,5") == second
-    expect run_command("--seed 21 --swap 3,5 --out sheets") == refusal("21-swap-3-5-worksheet.svg")
+    expect save_sheet(21, in_full, swaps: "3,5") == second
+    expect run_command("--seed 21 --swap 3,5 --out sheets")
+      == refusal_to_replace("21-swap-3-5-worksheet.svg")
   })
 }
 
@@ -350,11 +359,11 @@ test "each number that's added changes that puzzle alone, and brings none back" 
   set_time_limit(480s)
   options = each("-s 3", "-s 2 --facts square,triangle", "-s 2-3 --practice line,alternate")
   with_tool(() => {
-    var before = saved(1, "-n 4 {options}"), list = List<Text>()
+    var before = save_sheet(1, "-n 4 {options}"), list = List<Text>()
     var seen = before.puzzles().map(puzzle => marker.measurements(puzzle.figure))
     for number in [3, 4, 3, 1, 3, 3, 2, 1] {
       list.push("{number}")
-      after = swapped(1, "-n 4 {options}", list.join(","))
+      after = save_sheet(1, "-n 4 {options}", swaps: list.join(","))
       expect changes(before, after) == [number]
       fresh = marker.measurements(after.puzzles()[number - 1].figure)
       expect not seen.has(fresh)
@@ -367,7 +376,7 @@ test "each number that's added changes that puzzle alone, and brings none back" 
 test "a sheet's only puzzle can be swapped twice" with scenarios {
   with_tool(() => {
     request = Request { facts: every_name(), steps: [4] }
-    marker.mark(swapped(2027, "--count 1", "1,1"), request)
+    marker.mark(save_sheet(2027, "--count 1", swaps: "1,1"), request)
   })
 }
 
@@ -417,15 +426,15 @@ test "a swap needs a seed" with scenarios {
 
 test "the next seed has none of this one's puzzles" with scenarios {
   with_tool(() => {
-    earlier = saved(1, "--count 3").puzzles()
-    expect saved(2, "--count 3").puzzles().count(puzzle => earlier.has(puzzle)) == 0
+    earlier = save_sheet(1, "--count 3").puzzles()
+    expect save_sheet(2, "--count 3").puzzles().count(puzzle => earlier.has(puzzle)) == 0
   })
 }
 
 test "sheets that once had a given that cancels get full marks, in one folder" with scenarios {
   with_tool(() => {
     for seed in [33, 582091024] {
-      marker.mark(saved(seed, "--steps 6"), Request { facts: every_name(), steps: [6; 6] })
+      marker.mark(save_sheet(seed, "--steps 6"), Request { facts: every_name(), steps: [6; 6] })
     }
   })
 }
@@ -495,7 +504,7 @@ test "the command at the foot fits the page and repeats the sheet, however long 
   with_tool(() => {
     most = Int.max_value()
     options = "--steps 3-{most} --count 1 --facts {names}{ending}"
-    printout = saved(most, options, stderr: stderr)
+    printout = save_sheet(most, options, stderr: stderr)
     foot = pages.foot_of(printout.worksheet)
     expect foot == "chase --seed {most} {options}" == pages.foot_of(printout.illustrated_key)
     expect run_command(foot.trim_prefix("chase ")).stdout == printout.worksheet
@@ -541,14 +550,15 @@ test "a seed still makes the puzzle in the README" with scenarios {
 
 test "a seed still makes the lesson in the README" with scenarios {
   with_tool(() => {
-    expect saved(21, "--steps 2-4 --count 3 --practice alternate,cointerior").code()
+    expect save_sheet(21, "--steps 2-4 --count 3 --practice alternate,cointerior").code()
       == "Sheet 037754"
   })
 }
 
 test "a seed still makes the swap in the README" with scenarios {
   with_tool(() => {
-    expect swapped(21, "--steps 2-4 --count 3 --practice alternate,cointerior", "2").code()
+    expect save_sheet(21, "--steps 2-4 --count 3 --practice alternate,cointerior", swaps: "2")
+        .code()
       == "Sheet 020054"
   })
 }
@@ -681,8 +691,8 @@ test "a key that's printed without --facts has another code, if only its steps d
     with scenarios {
   names = every_name().filter(name => name != "alternate")
   with_tool(() => {
-    own = saved(40, "--facts {names.join(",")}", "own")
-    other = saved(40, "")
+    own = save_sheet(40, "--facts {names.join(",")}", folder: "own")
+    other = save_sheet(40)
     expect own.puzzles().map(puzzle => puzzle.figure)
       == other.puzzles().map(puzzle => puzzle.figure)
     expect other.plain_key.contains("Alternate") and other.code() != own.code()
@@ -791,33 +801,26 @@ test "a folder that can't be made is reported" with scenarios {
 
 test "saving a seed again with other steps keeps the first class's sheet" with scenarios {
   with_tool(() => {
-    first = saved(7, "--steps 3")
+    first = save_sheet(7, "--steps 3")
     outcome = run_command("--seed 7 --steps 5 --out sheets")
     expect outcome.exit_code == 3 and outcome.stdout == ""
     expect outcome.stderr.contains("7-worksheet.svg")
-    expect printout_of(7) == first
-    expect saved(7, "--steps 3 --count 6 --facts all") == first
+    expect read_back("7") == first
+    expect save_sheet(7, "--steps 3 --count 6 --facts all") == first
   })
 }
 
 const saved_names: List<Text> = ["sheets/5-worksheet.svg", "sheets/5-key.svg", "sheets/5-key.txt"]
 
-// Returns what each of seed 5's files should hold.
-fn printed(options: Str) -> List<Text> {
+// Returns what each of seed 5's files should hold, which is what --print prints.
+fn wanted_contents(options: Str) -> List<Text> {
   Output.all.map(output => run_command("--seed 5 {options} --print {output.name}").stdout)
-}
-
-fn refusal(name: Str) -> CommandResult {
-  CommandResult {
-    exit_code: 3,
-    stderr: "chase: {name.trim_prefix("sheets/")} is already there and differs, so nothing was saved. Try another folder or seed.\n",
-  }
 }
 
 test "a save adds the missing files, or else names the first that differs" with scenarios {
   set_time_limit(300s)
   with_tool(() => {
-    wanted = printed("-n 1 -s 2")
+    wanted = wanted_contents("-n 1 -s 2")
     var found = List<Text?>()
     for at, name in saved_names {
       own = wanted[at]
@@ -828,7 +831,7 @@ test "a save adds the missing files, or else names the first that differs" with 
 
     outcome = run_command("--seed 5 -n 1 -s 2 --out sheets")
     if [0, 1, 2].find_where(at => found[at] is some(text) and text != wanted[at]) is some(first) {
-      expect outcome == refusal(saved_names[first])
+      expect outcome == refusal_to_replace(saved_names[first])
       expect saved_names.map(name => read_file(name)) == found
     } else {
       expect outcome
@@ -841,7 +844,7 @@ test "a save adds the missing files, or else names the first that differs" with 
 test "a key that I typed myself is kept, and gets no worksheet" with scenarios {
   with_tool(() => {
     write_file("s/7-key.txt", "Puzzle 1: x = 50°\n")
-    expect run_command("--seed 7 --steps 3 --out s") == refusal("7-key.txt")
+    expect run_command("--seed 7 --steps 3 --out s") == refusal_to_replace("7-key.txt")
     expect read_file("s/7-key.txt") == "Puzzle 1: x = 50°\n"
     expect read_file("s/7-worksheet.svg") is none and read_file("s/7-key.svg") is none
   })
@@ -850,20 +853,20 @@ test "a key that I typed myself is kept, and gets no worksheet" with scenarios {
 test "a folder in the worksheet's place is refused before a key is saved" with scenarios {
   with_tool(() => {
     write_file("sheets/5-worksheet.svg/notes", "mine")
-    expect run_command("--seed 5 -n 1 --out sheets") == refusal("5-worksheet.svg")
+    expect run_command("--seed 5 -n 1 --out sheets") == refusal_to_replace("5-worksheet.svg")
     expect saved_names[1..].all(name => read_file(name) is none)
   })
 }
 
 test "a disk that fills up leaves no worksheet, and a second try finishes" with scenarios {
   with_tool(() => {
-    wanted = printed("-n 2 -s 3")
+    wanted = wanted_contents("-n 2 -s 3")
     main_host().edit_disk(disk => { disk.free_bytes = wanted[0].size })
     expect run_command("--seed 5 -n 2 -s 3 --out sheets").exit_code == 3
     expect read_file("sheets/5-worksheet.svg") is none
 
     main_host().edit_disk(disk => { disk.free_bytes = 1_000_000 })
-    _ = saved(5, "-n 2 -s 3")
+    _ = save_sheet(5, "-n 2 -s 3")
     expect saved_names.filter_map(name => read_file(name)) == wanted
   })
 }
@@ -872,7 +875,7 @@ test "whatever stops a save, a worksheet has both of its own keys" with scenario
   set_time_limit(120s)
   with_tool(() => {
     outcome = simulate(() => run_command("--seed 5 -n 1 -s 2 --out sheets"))
-    for at, wanted in printed("-n 1 -s 2") {
+    for at, wanted in wanted_contents("-n 1 -s 2") {
       if read_file(saved_names[at]) is some(text) { expect text == wanted }
     }
 
@@ -886,9 +889,9 @@ test "whatever stops a save, the sheet that was there is kept" with scenarios {
   set_time_limit(120s)
   step_count = each(2, 3)
   with_tool(() => {
-    first = saved(5, "-n 1 -s 2")
+    first = save_sheet(5, "-n 1 -s 2")
     outcome = simulate(() => run_command("--seed 5 -n 1 -s {step_count} --out sheets"))
-    expect printout_of(5) == first
+    expect read_back("5") == first
     if step_count == 3 { expect outcome.exit_code != 0 }
   })
 }
