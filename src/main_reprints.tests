@@ -90,7 +90,13 @@ test "a key that's printed without --facts has another code, if only its steps d
   })
 }
 
-// If this changes, the command on a worksheet that's been printed may no longer give its key.
+// If these change, the command on a worksheet that's been printed may no longer give its key.
+test "a seed still makes the first sheet in the README" with scenarios {
+  with_tool(() => {
+    expect save_sheet(8, "--facts line,triangle,isosceles --steps 3").code() == "Sheet 007116"
+  })
+}
+
 test "a seed still makes the puzzle in the README" with scenarios {
   with_tool(() => {
     expect run_command("--seed 2027 --count 1 --print text").stdout == """
